@@ -1,0 +1,96 @@
+// Gathers the sorted notes into stripes, and says which of them are phantoms.
+import ./ear
+import ./notes { Note, Player }
+import ./weave { Weave, is_in_played_order }
+
+// Fewer notes than this aren't a tune.
+const shortest_phantom = 4
+
+// A stripe stands apart from the rest if it leaves out at least 3 of the latest 12 notes.
+const latest_notes = 12
+const fewest_left_out = 3
+
+// A stripe's pitch is the average of its last few notes.
+const pitch_notes = 5
+
+// A shared stripe has both players in it but hides nothing, as when it's simply all that they play.
+pub type Kind = solo(Player) | shared | phantom
+
+pub type Stripe { pub readonly id: Int, pub readonly notes: List<Note>, pub readonly kind: Kind }
+  claim @notes.size > 0
+  claim if @kind == :phantom {
+    (any note in @notes { note.player == :partner })
+      and (any note in @notes { note.player == :you })
+  }
+  claim if @kind is :solo(player) {
+    every note in @notes { note.player == player }
+  }
+
+pub fn gather(woven: Weave) -> List<Stripe> {
+  // Every note belongs to exactly one stripe.
+  claim every note in woven.notes { result.count(stripe => stripe.notes.has(note)) == 1 }
+
+  // Each stripe keeps its notes in played order, which also means that none is in it twice.
+  claim every stripe in result { is_in_played_order(stripe.notes) }
+
+  // No stripe shows a note that nobody played.
+  claim every stripe in result {
+    every note in stripe.notes { woven.notes.has(note) and note.stripe == stripe.id }
+  }
+
+  var found = List<Stripe>()
+  for i, note in woven.notes {
+    invariant every seen in woven.notes[..i] {
+      any stripe in found { stripe.id == seen.stripe }
+    }
+
+    invariant every stripe in found { is_in_played_order(stripe.notes) }
+    invariant every other in woven.notes {
+      found.count(stripe => stripe.notes.has(other))
+        == (if found.any(stripe => stripe.id == other.stripe) { 1 } else { 0 })
+    }
+
+    if not found.any(stripe => stripe.id == note.stripe) { found.push(stripe_of(woven, note)) }
+  }
+
+  found
+}
+
+fn stripe_of(woven: Weave, member: Note) -> Stripe {
+  proved require woven.notes.has(member)
+
+  members = members_of(woven, member.stripe)
+  left_out = last(woven.notes, latest_notes).count(note => note.stripe != member.stripe)
+  Stripe { id: member.stripe, notes: members, kind: kind_of(members, left_out) }
+}
+
+fn members_of(woven: Weave, stripe: Int) -> List<Note> {
+  claim every note in woven.notes { result.has(note) == (note.stripe == stripe) }
+  claim every note in result { woven.notes.has(note) and note.stripe == stripe }
+  claim is_in_played_order(result)
+
+  woven.notes.filter(note => note.stripe == stripe)
+}
+
+fn kind_of(members: [Note], left_out: Int) -> Kind {
+  if members.all(note => note.player == :partner) { return :solo(:partner) }
+  if members.all(note => note.player == :you) { return :solo(:you) }
+  if members.size >= shortest_phantom and left_out >= fewest_left_out { :phantom } else { :shared }
+}
+
+fn last(members: [Note], count: Size) -> [Note] { members[max(0, members.size - count)..] }
+
+// The stripes that a note could still join, from the highest to the lowest.
+pub fn sounding(stripes: [Stripe], now: Int) -> List<Stripe> {
+  stripes
+    .filter(stripe => stripe.notes.any(note => now - note.at <= ear.patience_ms))
+    .sorted_by(stripe => -stripe.pitch())
+}
+
+// Where the stripe has lately been on the xylophone, in tenths of a bar.
+pub fn Stripe.pitch(self) -> Int {
+  latest = last(@notes, pitch_notes)
+  10 * latest.sum(note => note.bar) / latest.size
+}
+
+pub fn Stripe.notes_by(self, player: Player) -> Int { @notes.count(note => note.player == player) }

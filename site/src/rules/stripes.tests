@@ -1,0 +1,39 @@
+import ./notes { Bar }
+import ./samples { taking_turns }
+
+fn kinds(bars: [Bar], gap_ms: Int) -> List<Kind> {
+  gather(taking_turns(bars, gap_ms)).map(stripe => stripe.kind)
+}
+
+test "silence has no stripes" { expect gather(Weave()).is_empty() }
+
+test "fast interlocking parts make a high and a low phantom" {
+  found = gather(taking_turns([1, 7, 1, 2, 8, 2, 1, 9, 0, 0, 8], 120))
+  expect found.map(stripe => stripe.kind) == [:phantom, :phantom]
+  expect found[0].notes.map(note => note.bar) == [1, 1, 2, 2, 1, 0, 0]
+  expect found[1].notes.map(note => note.bar) == [7, 8, 9, 8]
+  expect found[0].notes_by(:partner) == 4 and found[0].notes_by(:you) == 3
+}
+
+test "the same notes played slowly hide nothing" {
+  expect kinds([1, 7, 1, 2, 8, 2, 1, 9, 0, 0, 8], 400) == [:shared]
+}
+
+test "players who keep to their own ends of the xylophone make no phantom" {
+  expect kinds([0, 8, 1, 9, 0, 8, 1, 9], 120) == [:solo(:partner), :solo(:you)]
+}
+
+test "three notes are too few to be a phantom" {
+  expect kinds([1, 7, 1, 2, 8, 2, 1, 9], 120) == [:phantom, :shared]
+}
+
+test "two stray notes don't turn the rest into a phantom" {
+  expect kinds([1, 7, 1, 2, 8, 2, 1], 120) == [:shared, :shared]
+}
+
+test "stripes are listed from the highest, until they fall silent" {
+  found = gather(taking_turns([1, 8], 100))
+  expect sounding(found, 1600).map(stripe => stripe.pitch()) == [80, 10]
+  expect sounding(found, 1601).map(stripe => stripe.pitch()) == [80]
+  expect sounding(found, 1701).is_empty()
+}
