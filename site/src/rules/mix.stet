@@ -1,0 +1,40 @@
+// How loud each note is. This is the only rule that knows what has been highlighted.
+import ./notes { Note, Player }
+
+pub type Highlight = nothing | stripe(Int) | player(Player)
+
+pub table Loudness | gain: F64 {
+  behind           | 0.09
+  even             | 0.6
+  forward          | 1.0
+}
+
+pub data Sound { note: Note, loudness: Loudness }
+
+pub fn balance(played: [Note], highlight: Highlight) -> List<Sound> {
+  // Highlighting never adds, drops or moves a note, and never silences one.
+  claim result.map(sound => sound.note) == played
+  claim every sound in result { sound.loudness.gain > 0.0 }
+
+  // Each note of the highlighted stripe is louder than every note outside it.
+  claim if highlight is :stripe(id) {
+    every inside in result {
+      every outside in result {
+        if inside.note.stripe == id and outside.note.stripe != id {
+          inside.loudness.gain > outside.loudness.gain
+        }
+      }
+    }
+  }
+
+  played.map(note => Sound { note, loudness: loudness_of(note, highlight) })
+}
+
+pub fn loudness_of(note: Note, highlight: Highlight) -> Loudness {
+  match highlight {
+    :nothing => :even
+    :stripe(id) if note.stripe == id => :forward
+    :player(player) if note.player == player => :forward
+    else => :behind
+  }
+}
