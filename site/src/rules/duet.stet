@@ -1,0 +1,118 @@
+// The playing itself: the partner keeps the beat, and she answers in the gaps.
+import ./notes { Bar, Strike }
+import ./tunes { Tune }
+import ./weave { Weave }
+
+// A speed counts both players' notes in a minute.
+pub const slowest = 120
+pub const fastest = 540
+pub const starting_speed = 150
+pub const speed_step = 5
+
+pub type Speed = Int where slowest <= it <= fastest
+
+// A note that the page plays is added this long before it sounds, so that it can sound exactly on
+// time. That's less than the shortest pulse, so no more than one note is ever waiting.
+pub const lookahead_ms = 100
+
+// A note is forgotten once it's this old.
+pub const memory_ms = 5000
+
+// What she's holding down, which is played for her on each offbeat.
+pub type Hold = nothing | part | bar(Bar)
+
+pub type Timing = early | in_the_gap | late
+
+// One of the partner's notes and the gap after it. Her offbeat is one pulse after the beat.
+pub data Beat { number: Int, at: Int, pulse_ms: Int, answer: Timing? = none }
+
+pub fn Beat.offbeat(self) -> Int { @at + @pulse_ms }
+
+fn Beat.end(self) -> Int { @at + 2 * @pulse_ms }
+
+pub fn Beat.next(self, speed: Speed) -> Beat {
+  Beat { number: @number + 1, at: @end(), pulse_ms: pulse_ms(speed) }
+}
+
+// A note is in the gap if it's at least as near to the offbeat as to the partner's notes.
+fn Beat.timing(self, time: Int) -> Timing {
+  late_by = time - @offbeat()
+  if 2 * late_by.abs() <= @pulse_ms { :in_the_gap } else if late_by < 0 { :early } else { :late }
+}
+
+pub fn pulse_ms(speed: Speed) -> Int {
+  claim result > lookahead_ms
+
+  60_000 / speed
+}
+
+pub type Duet {
+  pub speed: Speed,
+  pub is_speeding_up: Bool,
+  pub readonly now: Int = 0,
+  pub readonly beat: Beat,
+  pub readonly woven: Weave = Weave(),
+  // How many gaps in a row she has filled, and how her latest note was timed.
+  pub readonly streak: Int = 0,
+  pub readonly timing: Timing? = none,
+}
+
+// It opens on an offbeat, so a note that she strikes to begin is in time, and the partner follows.
+pub fn Duet.new(speed: Speed = starting_speed, is_speeding_up: Bool = true) -> Duet {
+  pulse = pulse_ms(speed)
+  Duet { speed, is_speeding_up, beat: Beat { number: -1, at: -pulse, pulse_ms: pulse } }
+}
+
+// Lets time pass, and returns the id of the note that's now about to sound, if there's a new one.
+// If the page has stalled, the music waits for it, and doesn't catch up in a burst.
+pub fn Duet.advance(edit self, elapsed_ms: Int, tune: Tune, hold: Hold) -> ignorable Int? {
+  seen_until = @now + lookahead_ms
+  @now += elapsed_ms.clamp(0, lookahead_ms)
+  horizon = @now + lookahead_ms
+  @woven.forget_before(@now - memory_ms)
+  if @now >= @beat.end() { @finish_beat() }
+
+  if seen_until < @beat.offbeat() <= horizon { return @play_held(tune, hold) }
+  if not seen_until < @beat.end() <= horizon { return none }
+  @woven.add(Strike { at: @beat.end(), bar: tune.partner_bar(@beat.number + 1), player: :partner })
+}
+
+// Her own strike sounds just when she makes it, and is never moved onto the offbeat.
+pub fn Duet.strike(edit self, bar: Bar) -> ignorable Int { @answer(@now, bar) }
+
+// The beat whose gap she should aim for next.
+pub fn Duet.beat_to_answer(self) -> Int {
+  is_past = @beat.answer == :in_the_gap or @beat.timing(@now) == :late
+  if is_past { @beat.number + 1 } else { @beat.number }
+}
+
+fn Duet.play_held(edit self, tune: Tune, hold: Hold) -> Int? {
+  if @beat.answer is not none { return none }
+  match hold {
+    :nothing => none
+    :part => @answer(@beat.offbeat(), tune.your_bar(@beat.number))
+    :bar(bar) => @answer(@beat.offbeat(), bar)
+  }
+}
+
+fn Duet.answer(edit self, at: Int, bar: Bar) -> Int {
+  timing = @beat.timing(at)
+  @timing = timing
+  if @beat.answer != :in_the_gap {
+    @beat.answer = timing
+    if timing == :in_the_gap { @streak += 1 }
+  }
+
+  @woven.add(Strike { at, bar, player: :you })
+}
+
+fn Duet.finish_beat(edit self) {
+  if @beat.answer is none { @timing = none }
+  if @beat.answer != :in_the_gap {
+    @streak = 0
+  } else if @is_speeding_up {
+    @speed = min(@speed + speed_step, fastest)
+  }
+
+  @beat = @beat.next(@speed)
+}
