@@ -9,12 +9,14 @@ pub table Loudness | gain: F64 {
   forward          | 1.0
 }
 
+// A note that's put behind can still be heard.
+claim every loudness: Loudness { loudness.gain > 0.0 }
+
 pub data Sound { note: Note, loudness: Loudness }
 
 pub fn balance(played: [Note], highlight: Highlight) -> List<Sound> {
-  // Highlighting never adds, drops or moves a note, and never silences one.
+  // Highlighting never adds, drops or moves a note.
   claim result.map(sound => sound.note) == played
-  claim every sound in result { sound.loudness.gain > 0.0 }
 
   // Each note of the highlighted stripe is louder than every note outside it.
   claim if highlight is :stripe(id) {
