@@ -30,7 +30,7 @@ pub fn Beat.offbeat(self) -> Int { @at + @pulse_ms }
 
 fn Beat.end(self) -> Int { @at + 2 * @pulse_ms }
 
-pub fn Beat.next(self, speed: Speed) -> Beat {
+fn Beat.next(self, speed: Speed) -> Beat {
   Beat { number: @number + 1, at: @end(), pulse_ms: pulse_ms(speed) }
 }
 
@@ -84,6 +84,14 @@ pub fn Duet.strike(edit self, bar: Bar) -> ignorable Int { @answer(@now, bar) }
 pub fn Duet.beat_to_answer(self) -> Int {
   is_past = @beat.answer == :in_the_gap or @beat.timing(@now) == :late
   if is_past { @beat.number + 1 } else { @beat.number }
+}
+
+// The beat that's under way, and then those that will follow it if the speed doesn't change.
+pub fn Duet.coming_beats(self, count: Size) -> List<Beat> {
+  var coming: List<Beat> = [@beat]
+  for i in 1..count { coming.push(coming[i - 1].next(@speed)) }
+
+  coming
 }
 
 fn Duet.play_held(edit self, tune: Tune, hold: Hold) -> Int? {

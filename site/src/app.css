@@ -1,0 +1,12 @@
+main {
+  display: grid;
+  grid-template-columns: minmax(0, 1fr);
+  gap: 0.85rem;
+  max-width: 78rem;
+  margin: 0 auto;
+  padding: 1rem 1.5rem 3rem;
+  color: inherit;
+  background: none;
+}
+
+h1 { font-size: 2rem; font-weight: 600; line-height: 1.1 }

@@ -1,0 +1,28 @@
+.hide {
+  display: block;
+  width: 100%;
+  aspect-ratio: 960 / 400;
+  min-height: 13rem;
+  border-radius: 16px;
+  background: var(--hide);
+}
+
+/* The pale edge keeps a stripe clear of whatever it passes over. */
+.band {
+  fill: var(--ink);
+  stroke: var(--hide);
+  stroke-width: 12;
+  stroke-linejoin: round;
+  paint-order: stroke;
+}
+
+.shadow { fill: #6e5a4a }
+.dot { fill: var(--player) }
+.future { fill: #e6d7bc }
+.now { stroke: var(--ink); stroke-width: 2 }
+
+.cues .dot {
+  fill: #fffaf0;
+  stroke: color-mix(in srgb, var(--player) 80%, black);
+  stroke-width: 3;
+}

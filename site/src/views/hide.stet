@@ -1,0 +1,77 @@
+// The zebra's hide, on which the notes drift to the left inside their stripes.
+import ../rules/notes { Bar, Player }
+import ../rules/stripes { Stripe }
+import ../session
+import ./shapes
+
+const shadow_offsets = [-96.0, -56.0, 56.0, 96.0]
+
+// This many beats cover what's to come at the fastest speed.
+const beats_ahead = 4
+
+pub view Hide() {
+  live drift = shapes.now_x - shapes.x_of(session.duet.now)
+
+  <svg
+    class="hide"
+    viewBox="0 0 {shapes.width} {shapes.height}"
+    preserveAspectRatio="xMaxYMid slice"
+    role="img"
+    aria-label="The latest notes, in {session.stripes.size.with_noun("stripe", "stripes")}"
+  >
+    <g class="drift" transform="translate({@drift} 0)">
+      for stripe in session.stripes key stripe.id { <Shadows stripe={stripe}/> }
+      for stripe in session.stripes key stripe.id { <Band stripe={stripe}/> }
+    </g>
+    <rect
+      class="future"
+      x={shapes.now_x}
+      width={shapes.width - shapes.now_x}
+      height={shapes.height}
+    />
+    <line class="now" x1={shapes.now_x} x2={shapes.now_x} y2={shapes.height}/>
+    <g class="cues" transform="translate({@drift} 0)"><Cues/></g>
+  </svg>
+}
+
+view Shadows(stripe: Stripe) {
+  for i, offset in shadow_offsets key i {
+    <path class="shadow" d={shapes.shadow(stripe.notes, offset)}/>
+  }
+}
+
+view Band(stripe: Stripe) {
+  <g class="stripe">
+    <path class="band" d={shapes.outline(stripe.notes)}/>
+    for note in stripe.notes {
+      <Dot at={note.at} bar={note.bar} player={note.player}/>
+    }
+  </g>
+}
+
+// Outlines show the partner's next notes, and the ones that her part suggests.
+view Cues() {
+  live coming = session.duet.coming_beats(beats_ahead)
+
+  for beat in @coming key beat.number {
+    if beat.at > session.duet.now {
+      <Dot at={beat.at} bar={session.tune.partner_bar(beat.number)} player={:partner}/>
+    }
+    if beat.offbeat() >= session.duet.now {
+      <Dot at={beat.offbeat()} bar={session.tune.your_bar(beat.number)} player={:you}/>
+    }
+  }
+}
+
+// The players differ in shape as well as in color.
+view Dot(at: Int, bar: Bar, player: Player) {
+  <g
+    class="dot {player.name}"
+    transform="translate({shapes.point(shapes.x_of(at), shapes.y_of(bar))})"
+  >
+    match player {
+      :partner => <circle r="7.5"/>
+      :you => <path d="M0,-9.5 9.5,0 0,9.5 -9.5,0Z"/>
+    }
+  </g>
+}

@@ -1,0 +1,49 @@
+// The controls for starting, stopping and the speed.
+import icons { Icon }
+import ../rules/duet
+import ../session
+
+pub view Transport() {
+  <div class="transport">
+    <button
+      class="primary"
+      on.click={if session.is_playing { session.pause() } else { session.play() }}
+    >
+      if session.is_playing {
+        <Icon name={icons.pause}/>"Pause"
+      } else {
+        <Icon name={icons.play}/>"Play"
+      }
+    </button>
+    <div class="speed">
+      <input
+        type="range"
+        aria-label="Speed"
+        min={duet.slowest}
+        max={duet.fastest}
+        step={duet.speed_step}
+        value={session.duet.speed}
+        on.input={session.set_speed(value)}
+      />
+      <span class="pace"><b>"{session.duet.speed}"</b>" notes a minute"</span>
+    </div>
+    <Switch
+      label="Speed up as I play"
+      is_on={session.duet.is_speeding_up}
+      on.flip={session.toggle_speeding_up()}
+    />
+    <Switch
+      label="Play my part for me"
+      is_on={session.is_hands_free}
+      on.flip={session.toggle_hands_free()}
+    />
+  </div>
+}
+
+// This isn't a checkbox, since that needs the space bar, which belongs to the instrument.
+pub view Switch(label: Str, is_on: Bool, on.flip) {
+  <button class="ghost switch" role="switch" aria-checked={is_on} on.click={on.flip()}>
+    <span class="track"></span>
+    {label}
+  </button>
+}
