@@ -1,7 +1,8 @@
 import test_tabs { css, open_tab, wait }
+import ./listening { FakeSpeaker, heard }
 import ./reading { dots, speed }
 
-with test_tabs
+with test_tabs, Speaker = FakeSpeaker {}
 
 test "the partner's notes are drawn by their time and pitch, with the next ones ahead" {
   tab = open_tab("/")
@@ -51,4 +52,24 @@ test "the speed rises as the gaps are filled, until she sets it herself" {
   tab.click("Speed up as I play")
   wait(800ms)
   expect speed(tab) == "310"
+}
+
+test "the page is silent until it's started, and then the two parts interlock evenly" {
+  tab = open_tab("/")
+  tab.type("Speed", "500")
+  wait(2s)
+  expect heard().is_empty()
+  tab.click("Play my part for me")
+  wait(850ms)
+  expect heard() == [(0, 7), (120, 1), (240, 1), (360, 8), (480, 2)]
+}
+
+test "a browser without sound says so, and still draws" {
+  works = each(true, false)
+  Speaker.switch_on.answer_next(works)
+  tab = open_tab("/")
+  tab.click("Play")
+  wait(1s)
+  expect tab.has_text(css("main"), "can't make sound") == not works
+  expect dots(tab, ".stripe").size == 1
 }

@@ -1,5 +1,7 @@
 // What's being played, and the clock that moves it along.
 import ./rules/duet as duets { Duet }
+import ./rules/mix
+import ./sound/speaker { Speaker }
 import ./rules/stripes as striping
 import ./rules/tunes { Preset }
 
@@ -7,9 +9,10 @@ pub var tune = Preset.waterhole.tune()
 pub var duet = Duet()
 pub var is_playing = false
 pub var is_hands_free = false
+pub var has_sound = true
 
 // When the duet was last brought up to date.
-var updated_at = Clock.monotonic()
+var updated_at = 0
 
 // The duet changes in every frame, so this keeps the stripes from being gathered as often.
 live woven = @duet.woven
@@ -17,7 +20,8 @@ pub live stripes = striping.gather(@woven)
 
 pub fn play() {
   if @is_playing { return }
-  @updated_at = Clock.monotonic()
+  @has_sound = Speaker.switch_on()
+  @updated_at = speaker.clock_ms()
   @is_playing = true
 }
 
@@ -37,9 +41,17 @@ pub fn toggle_hands_free() {
 }
 
 fn catch_up() {
-  elapsed = (Clock.monotonic() - @updated_at).ms()
-  @updated_at += Duration.from_ms(elapsed)
-  @duet.advance(elapsed, @tune, if @is_hands_free { :part } else { :nothing })
+  elapsed = speaker.clock_ms() - @updated_at
+  @updated_at += elapsed
+  if @duet.advance(elapsed, @tune, if @is_hands_free { :part } else { :nothing }) is some(id) {
+    sound(id)
+  }
+}
+
+fn sound(id: Int) {
+  note = @duet.woven.notes.last_where(other => other.id == id) else panic("it was just added")
+  at = @updated_at + note.at - @duet.now
+  Speaker.strike(id, note.bar, at, mix.loudness_of(note, :nothing).gain)
 }
 
 task keep_time {

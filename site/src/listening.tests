@@ -1,0 +1,17 @@
+// Helpers that let a test hear what the page plays.
+import ./rules/notes { Bar }
+import ./sound/speaker { Speaker }
+
+pub data FakeSpeaker {}
+
+pub FakeSpeaker is Speaker {
+  fn switch_on(self) -> Bool { true }
+  fn strike(self, _id: Int, _bar: Bar, _at: Int, _gain: F64) {}
+  fn set_gain(self, _id: Int, _gain: F64) {}
+}
+
+// For each note, how many milliseconds after the first it sounded, and its bar.
+pub fn heard() -> List<(Int, Int)> {
+  calls = Speaker.strike.calls
+  calls.map(call => (call.args.at - calls[0].args.at, Int(call.args.bar)))
+}

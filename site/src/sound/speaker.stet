@@ -1,0 +1,110 @@
+// Plays notes through the browser. It's a port so that a test can listen to what the page plays.
+import browser
+import ../rules/notes { Bar, bar_count }
+import ./timbre
+
+pub port Speaker {
+  // A browser only allows this after a click or a key press. It's false if there can be no sound.
+  switch_on() -> Bool
+
+  // Plays a note when `clock_ms` reaches `at`, or at once if that has come.
+  strike(id: Int, bar: Bar, at: Int, gain: F64)
+
+  // Changes the loudness of a note that's ringing or waiting to sound.
+  set_gain(id: Int, gain: F64)
+}
+
+const master_gain = 0.7
+const gain_glide_seconds = 0.01
+const most_drift_seconds = 0.04
+
+// This is more notes than can be ringing at once.
+const voices_kept = 64
+
+data Voice { id: Int, volume: GainNode }
+
+type Rig {
+  context: AudioContext,
+  output: GainNode,
+  bars: List<AudioBuffer>,
+  voices: List<Voice> = [],
+  // How far the audio clock is ahead of the page's, in seconds.
+  clock_offset: F64 = 0.0,
+}
+
+var rig: Rig? = none
+var opened_at = Clock.monotonic()
+
+pub fn clock_ms() -> Int { (Clock.monotonic() - @opened_at).ms() }
+
+pub data WebSpeaker {}
+
+pub WebSpeaker is Speaker {
+  fn switch_on(self) -> Bool { start_rig() }
+
+  fn strike(self, id: Int, bar: Bar, at: Int, gain: F64) {
+    if edit speaker.rig is some(ready) { ready.strike(id, bar, at, gain) }
+  }
+
+  fn set_gain(self, id: Int, gain: F64) {
+    ready = speaker.rig else return
+    voice = ready.voices.last_where(other => other.id == id) else return
+    voice.volume.gain.set_target_at_time(gain, ready.context.current_time, gain_glide_seconds)
+  }
+}
+
+fn start_rig() -> Bool {
+  if @rig is none and window.supports("AudioContext") { @rig = Rig() }
+  ready = @rig else return false
+  if ready.context.state != :running { resume(ready.context) }
+  true
+}
+
+// If the browser refuses, this is tried again at her next press.
+action resume(context: AudioContext) {
+  overlap if running
+
+  await context.resume() catch _ {}
+}
+
+fn Rig.new() -> Rig {
+  context = AudioContext(latency_hint: :interactive)
+  output = GainNode(context, gain: master_gain)
+
+  // This only acts if she strikes a handful of bars at once.
+  limiter = DynamicsCompressorNode(context, threshold: -3, knee: 0, ratio: 20, attack: 0.001)
+  output.connect(limiter)
+  limiter.connect(context.destination)
+  Rig { context, output, bars: List.filled_by(bar_count, bar => recording(bar)) }
+}
+
+fn recording(bar: Bar) -> AudioBuffer {
+  wave = timbre.samples(bar)
+  buffer = AudioBuffer(length: wave.size, sample_rate: timbre.sample_rate)
+  buffer.copy_to_channel(wave, 0)
+  buffer
+}
+
+fn Rig.strike(edit self, id: Int, bar: Bar, at: Int, gain: F64) {
+  delay_ms = max(0, at - clock_ms())
+
+  // While the audio is stopped, timed notes would pile up and then all sound together.
+  if delay_ms > 0 and @context.state != :running { return }
+
+  source = AudioBufferSourceNode(@context, buffer: @bars[bar])
+  volume = GainNode(@context, gain: gain)
+  source.connect(volume)
+  volume.connect(@output)
+  source.start(if delay_ms == 0 { 0.0 } else { @steady_time() + F64(delay_ms) / 1000.0 })
+  @voices.push(Voice { id, volume })
+  if @voices.size > voices_kept { _ = @voices.remove(0) }
+}
+
+// The audio clock moves in jumps, which would make the rhythm uneven. So this follows the page's
+// clock, and only leans toward the audio clock, unless the two are far apart.
+fn Rig.steady_time(edit self) -> F64 {
+  page_time = F64(clock_ms()) / 1000.0
+  drift = @context.current_time - page_time - @clock_offset
+  @clock_offset += if drift.abs() > most_drift_seconds { drift } else { drift / 20.0 }
+  max(0.0, page_time + @clock_offset)
+}
