@@ -1,4 +1,6 @@
 // Melodies in the Stripes: a xylophone duet in which the ear finds tunes that nobody plays.
+import ./keyboard
+import ./views/xylophone { Pad, Xylophone }
 import ./session
 import ./sound/speaker { Speaker, WebSpeaker }
 import ./views/hide { Hide }
@@ -7,7 +9,7 @@ import ./views/transport { Transport }
 with Speaker = WebSpeaker {}
 
 view Page() {
-  <main class="dark">
+  <main class="dark" on.keydown={keyboard.key_down(event)} on.keyup={keyboard.key_up(event)}>
     <h1>"Melodies in the Stripes"</h1>
     if not session.has_sound {
       <p class="alert warning" role="alert">
@@ -15,6 +17,7 @@ view Page() {
       </p>
     }
     <Hide/>
+    <div class="pair"><Xylophone/><Pad/></div>
     <Transport/>
   </main>
 }

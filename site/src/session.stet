@@ -1,5 +1,6 @@
 // What's being played, and the clock that moves it along.
-import ./rules/duet as duets { Duet }
+import ./rules/duet as duets { Duet, Hold }
+import ./rules/hands as fingers { Finger, Hands }
 import ./rules/mix
 import ./sound/speaker { Speaker }
 import ./rules/stripes as striping
@@ -7,6 +8,7 @@ import ./rules/tunes { Preset }
 
 pub var tune = Preset.waterhole.tune()
 pub var duet = Duet()
+pub var hands = Hands()
 pub var is_playing = false
 pub var is_hands_free = false
 pub var has_sound = true
@@ -25,7 +27,36 @@ pub fn play() {
   @is_playing = true
 }
 
-pub fn pause() { @is_playing = false }
+pub fn pause() {
+  @is_playing = false
+  lift_all()
+}
+
+pub fn toggle_playing() {
+  if @is_playing { pause() } else { play() }
+}
+
+// Any note of hers wakes the partner, so there's no note that isn't on the hide.
+pub fn tap(hold: Hold) {
+  play()
+  catch_up()
+  bar = if hold is :bar(chosen) { chosen } else { @tune.your_bar(@duet.beat.number) }
+  sound(@duet.strike(bar))
+}
+
+pub fn press(finger: Finger, hold: Hold) {
+  tap(hold)
+  @hands.press(finger, hold, @duet.now)
+}
+
+pub fn lift(finger: Finger) {
+  @hands.lift(finger)
+
+  // A phone may not allow sound until the first touch has ended.
+  if @is_playing { @has_sound = Speaker.switch_on() }
+}
+
+pub fn lift_all() { @hands = Hands() }
 
 // Once she has chosen a speed, it stays there.
 pub fn set_speed(speed: duets.Speed) {
@@ -43,9 +74,8 @@ pub fn toggle_hands_free() {
 fn catch_up() {
   elapsed = speaker.clock_ms() - @updated_at
   @updated_at += elapsed
-  if @duet.advance(elapsed, @tune, if @is_hands_free { :part } else { :nothing }) is some(id) {
-    sound(id)
-  }
+  resting: Hold = if @is_hands_free { :part } else { :nothing }
+  if @duet.advance(elapsed, @tune, @hands.held(@duet.now) else resting) is some(id) { sound(id) }
 }
 
 fn sound(id: Int) {
@@ -60,6 +90,14 @@ task keep_time {
   loop {
     _ = await Window.next_frame()
     catch_up()
+  }
+}
+
+// A key that's let go in another window is never reported.
+task lift_when_away {
+  loop {
+    await Window.wait_for(["blur"])
+    lift_all()
   }
 }
 

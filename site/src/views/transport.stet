@@ -5,10 +5,7 @@ import ../session
 
 pub view Transport() {
   <div class="transport">
-    <button
-      class="primary"
-      on.click={if session.is_playing { session.pause() } else { session.play() }}
-    >
+    <button class="primary" on.click={session.toggle_playing()}>
       if session.is_playing {
         <Icon name={icons.pause}/>"Pause"
       } else {
