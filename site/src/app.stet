@@ -1,6 +1,7 @@
 // Melodies in the Stripes: a xylophone duet in which the ear finds tunes that nobody plays.
 import ./keyboard
 import ./views/xylophone { Pad, Xylophone }
+import ./views/chooser { Chooser }
 import ./session
 import ./sound/speaker { Speaker, WebSpeaker }
 import ./views/hide { Hide }
@@ -16,7 +17,7 @@ view Page() {
         "This browser can't make sound, but you can still watch the stripes."
       </p>
     }
-    <Hide/>
+    <div class="pair"><Hide/><Chooser/></div>
     <div class="pair"><Xylophone/><Pad/></div>
     <Transport/>
   </main>

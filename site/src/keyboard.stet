@@ -1,12 +1,38 @@
-// The computer's keyboard as an instrument.
+// The computer's keyboard as an instrument, and its shortcuts.
+import widgets/shortcuts { Command }
 import ./rules/duet { Hold }
 import ./rules/notes { Bar }
+import ./rules/mix { Highlight }
 import ./session
+import ./spotlight
 
 // The bars lie along the home row. These are the keys' positions, whatever the layout.
 const bar_codes: List<Text> = [
   "KeyA", "KeyS", "KeyD", "KeyF", "KeyG", "KeyH", "KeyJ", "KeyK", "KeyL", "Semicolon",
 ]
+
+type Shortcut = play_or_pause | choose(Highlight)
+
+var listener = shortcuts.Listener()
+
+// Each stripe has the digit of its place in the list.
+fn commands() -> List<Command<Shortcut>> {
+  var all: List<Command<Shortcut>> = [
+    Command { id: :play_or_pause, label: "Play or pause", keys: "p" },
+    Command { id: :choose(:nothing), label: "Hear everything evenly", keys: "escape" },
+  ]
+  for place, stripe in session.sounding {
+    if place < 9 {
+      all.push(Command {
+        id: :choose(:stripe(stripe.id)),
+        label: "Bring forward",
+        keys: "{place + 1}",
+      })
+    }
+  }
+
+  all
+}
 
 pub fn letter(bar: Bar) -> Text { bar_codes[bar].strip_prefix("Key") else ";" }
 
@@ -19,9 +45,16 @@ pub fn key_down(event: KeyEvent) {
   // A Mac never reports a key that's let go while Command is down.
   if event.meta { session.lift_all() }
   if event.ctrl or event.alt or event.meta { return }
-  hold = hold_for(event.code) else return
-  event.prevent_default()
-  if not event.repeat { session.press(:on_key(event.code), hold) }
+  if hold_for(event.code) is some(hold) {
+    event.prevent_default()
+    if not event.repeat { session.press(:on_key(event.code), hold) }
+  } else if not event.repeat {
+    match @listener.press(event, commands()) {
+      some(:play_or_pause) => session.toggle_playing()
+      some(:choose(choice)) => spotlight.toggle(choice)
+      none => {}
+    }
+  }
 }
 
 pub fn key_up(event: KeyEvent) {

@@ -15,3 +15,13 @@ pub fn heard() -> List<(Int, Int)> {
   calls = Speaker.strike.calls
   calls.map(call => (call.args.at - calls[0].args.at, Int(call.args.bar)))
 }
+
+// The bar of each of the latest notes, with the last gain that the speaker was given for it.
+pub fn latest_gains(count: Int) -> List<(Int, F64)> {
+  calls = Speaker.strike.calls
+  changes = Speaker.set_gain.calls
+  calls[calls.size - count..].map(call => {
+    change = changes.last_where(other => other.args.id == call.args.id)
+    (Int(call.args.bar), change?.args.gain else call.args.gain)
+  })
+}

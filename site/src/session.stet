@@ -2,6 +2,7 @@
 import ./rules/duet as duets { Duet, Hold }
 import ./rules/hands as fingers { Finger, Hands }
 import ./rules/mix
+import ./spotlight
 import ./sound/speaker { Speaker }
 import ./rules/stripes as striping
 import ./rules/tunes { Preset }
@@ -19,6 +20,7 @@ var updated_at = 0
 // The duet changes in every frame, so this keeps the stripes from being gathered as often.
 live woven = @duet.woven
 pub live stripes = striping.gather(@woven)
+pub live sounding = striping.sounding(@stripes, @duet.now)
 
 pub fn play() {
   if @is_playing { return }
@@ -81,7 +83,7 @@ fn catch_up() {
 fn sound(id: Int) {
   note = @duet.woven.notes.last_where(other => other.id == id) else panic("it was just added")
   at = @updated_at + note.at - @duet.now
-  Speaker.strike(id, note.bar, at, mix.loudness_of(note, :nothing).gain)
+  Speaker.strike(id, note.bar, at, mix.loudness_of(note, spotlight.highlight).gain)
 }
 
 task keep_time {

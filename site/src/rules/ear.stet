@@ -5,6 +5,9 @@ import ./notes { Note }
 // A stripe is over once it has been silent for longer than this.
 pub const patience_ms = 1600
 
+// Notes that come this slowly are simply followed in turn, even by an ear that had split them.
+const unhurried_ms = 380
+
 // A step of this many bars can be followed at any speed. Each further bar needs more time.
 const easy_step = 2
 const easy_step_ms = 100
@@ -18,8 +21,11 @@ const pace_notes = 4
 
 // The stripe that `note` most likely continues, or none if it sounds like the start of another.
 pub fn likely_stripe(earlier: [Note], note: Note) -> Int? {
-  reach = widest_leap(pace_ms(earlier, note))
-  within_reach = loose_ends(earlier, note.at).filter(end => leap(end, note) <= reach)
+  pace = pace_ms(earlier, note)
+  ends = loose_ends(earlier, note.at)
+  if pace >= unhurried_ms { return ends.first()?.stripe }
+
+  within_reach = ends.filter(end => leap(end, note) <= widest_leap(pace))
   within_reach.min_by(end => distance(end, note))?.stripe
 }
 

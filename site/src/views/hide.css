@@ -26,3 +26,10 @@
   stroke: color-mix(in srgb, var(--player) 80%, black);
   stroke-width: 3;
 }
+
+.band, .shadow, .dot { transition: fill 0.2s, stroke 0.2s }
+.sounding { cursor: pointer }
+.forward .band { stroke: var(--gold) }
+.behind .band { fill: #cdbc9f }
+.shadow.behind { fill: #6e5a4a1c }
+.dot.behind { fill: color-mix(in srgb, var(--player) 30%, transparent) }

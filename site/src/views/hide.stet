@@ -1,7 +1,9 @@
 // The zebra's hide, on which the notes drift to the left inside their stripes.
 import ../rules/notes { Bar, Player }
 import ../rules/stripes { Stripe }
+import ../rules/mix
 import ../session
+import ../spotlight
 import ./shapes
 
 const shadow_offsets = [-96.0, -56.0, 56.0, 96.0]
@@ -36,18 +38,34 @@ pub view Hide() {
 
 view Shadows(stripe: Stripe) {
   for i, offset in shadow_offsets key i {
-    <path class="shadow" d={shapes.shadow(stripe.notes, offset)}/>
+    <path class="shadow" class.behind={is_behind(stripe)} d={shapes.shadow(stripe.notes, offset)}/>
   }
 }
 
+// A stripe is chosen as the pointer goes down, since it will have moved by the end of a click.
 view Band(stripe: Stripe) {
-  <g class="stripe">
+  live is_sounding = session.sounding.any(other => other.id == stripe.id)
+
+  <g
+    class="stripe"
+    class.sounding={@is_sounding}
+    class.forward={spotlight.highlight == :stripe(stripe.id)}
+    class.behind={is_behind(stripe)}
+    on.pointerdown={if @is_sounding and event.button == 0 { spotlight.toggle(:stripe(stripe.id)) }}
+  >
     <path class="band" d={shapes.outline(stripe.notes)}/>
     for note in stripe.notes {
-      <Dot at={note.at} bar={note.bar} player={note.player}/>
+      <Dot
+        at={note.at}
+        bar={note.bar}
+        player={note.player}
+        is_faint={mix.loudness_of(note, spotlight.highlight) == :behind}
+      />
     }
   </g>
 }
+
+fn is_behind(stripe: Stripe) -> Bool { spotlight.highlight is :stripe(id) and id != stripe.id }
 
 // Outlines show the partner's next notes, and the ones that her part suggests.
 view Cues() {
@@ -64,9 +82,10 @@ view Cues() {
 }
 
 // The players differ in shape as well as in color.
-view Dot(at: Int, bar: Bar, player: Player) {
+view Dot(at: Int, bar: Bar, player: Player, is_faint: Bool = false) {
   <g
     class="dot {player.name}"
+    class.behind={is_faint}
     transform="translate({shapes.point(shapes.x_of(at), shapes.y_of(bar))})"
   >
     match player {

@@ -1,0 +1,90 @@
+import test_tabs { css, open_tab, wait }
+import ./listening { FakeSpeaker, heard, latest_gains }
+import ./reading { dots, open_fast, stripe_names }
+
+with test_tabs, Speaker = FakeSpeaker {}
+
+test "the phantoms are listed with each player's share of their notes" {
+  tab = open_fast()
+  wait(1700ms)
+  expect stripe_names(tab) == ["High phantom", "Low phantom"]
+  expect tab.texts(css(".choice .tally")) == ["3 partner's", "2 yours", "3 partner's", "4 yours"]
+}
+
+test "a phantom becomes the partner's own stripe once her notes have left it" {
+  tab = open_fast()
+  wait(2s)
+  expect tab.texts(css(".about")) == List.filled(2, "Neither of you is playing this")
+  tab.click("Play my part for me")
+  wait(5200ms)
+  expect stripe_names(tab) == ["High stripe", "Low stripe"]
+  expect tab.texts(css(".about")) == List.filled(2, "Your partner alone")
+}
+
+test "slowing down joins the phantoms into one stripe" {
+  tab = open_fast()
+  wait(2s)
+  tab.type("Speed", "120")
+  wait(20s)
+  expect stripe_names(tab) == ["Single stripe"]
+}
+
+test "a chosen stripe stays forward while she plays on, until it's let go" {
+  tab = open_tab("/")
+  tab.type("Speed", "500")
+  tab.key_down("space")
+  wait(2s)
+  tab.click("High phantom")
+  wait(6s)
+  expect latest_gains(40).all(((bar, gain)) => gain == (if bar > 4 { 1.0 } else { 0.09 }))
+  expect tab.attribute("High phantom", "aria-pressed") == "true"
+
+  tab.press("2")
+  expect latest_gains(5).all(((bar, gain)) => gain == (if bar > 4 { 0.09 } else { 1.0 }))
+  tab.press(each("2", "escape"))
+  expect latest_gains(5).all(((_, gain)) => gain == 0.6)
+}
+
+test "a note begins at the right loudness, and isn't just turned down afterward" {
+  tab = open_fast()
+  tab.click("You")
+  wait(700ms)
+  expect Speaker.strike.calls.map(call => call.args.gain) == [0.09, 1.0, 0.09, 1.0]
+  expect tab.count(css(".dot.partner.behind")) == 2 and tab.count(css(".dot.you.behind")) == 0
+}
+
+test "the same notes sound at the same times, whatever is highlighted" {
+  tab = open_fast()
+  wait(1700ms)
+  for choice in ["High phantom", "Low phantom", "Partner", "You", "You"] {
+    tab.click(choice)
+    wait(280ms)
+  }
+
+  bars = [7, 1, 1, 8, 2, 2, 9, 1, 8, 7, 0, 0, 7, 1, 1, 8, 2, 2, 7, 1, 6, 6, 0, 0]
+  expect heard() == List.filled_by(24, i => (120 * i, bars[i]))
+}
+
+test "a stripe can be chosen on the hide, and in a pause that plays nothing" {
+  tab = open_fast()
+  wait(1050ms)
+  tab.press("p")
+  tab.click(css(".stripe:nth-of-type(1) .dot:nth-of-type(1)"))
+  wait(1s)
+  expect dots(tab, ".forward") == ["96,118", "182.4,85", "268.8,52"]
+  expect tab.count(css(".stripe.behind")) == 1 and heard().size == 7
+}
+
+test "when the chosen stripe ends, the rest come back" {
+  tab = open_fast()
+  wait(1640ms)
+  tab.press("p")
+  for key in ["a", "a", "a", "a", "f"] { tab.press(key) }
+
+  expect tab.texts(css(".about"))[1] == "You alone"
+  tab.click("Middle stripe")
+  wait(1s)
+  expect latest_gains(5).all(((_, gain)) => gain == 0.09)
+  wait(1s)
+  expect latest_gains(5).all(((_, gain)) => gain == 0.6)
+}
