@@ -24,3 +24,6 @@ body {
 /* Whatever stands for one of the players has that player's name as a class. */
 .partner { --player: var(--partner) }
 .you { --player: var(--you) }
+
+h2 { font: 600 1.25rem / 1.25 var(--font-heading) }
+kbd { border-color: #75635a; border-radius: 5px; color: inherit }

@@ -12,3 +12,4 @@ main {
 h1 { font-size: 2rem; font-weight: 600; line-height: 1.1 }
 
 .pair { display: grid; grid-template-columns: minmax(0, 1fr) 17.5rem; gap: 0.85rem 1.1rem }
+.stage { position: relative }

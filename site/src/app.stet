@@ -4,7 +4,8 @@ import ./views/xylophone { Pad, Xylophone }
 import ./views/chooser { Chooser }
 import ./session
 import ./sound/speaker { Speaker, WebSpeaker }
-import ./views/hide { Hide }
+import ./views/guide { Coach, Story, Welcome }
+import ./views/hide { Hide, Preview }
 import ./views/transport { Transport }
 
 with Speaker = WebSpeaker {}
@@ -17,8 +18,15 @@ view Page() {
         "This browser can't make sound, but you can still watch the stripes."
       </p>
     }
-    <div class="pair"><Hide/><Chooser/></div>
+    <Coach/>
+    <div class="pair">
+      <div class="stage">
+        if session.has_begun { <Hide/> } else { <Preview/><Welcome/> }
+      </div>
+      <Chooser/>
+    </div>
     <div class="pair"><Xylophone/><Pad/></div>
     <Transport/>
+    <Story/>
   </main>
 }

@@ -7,9 +7,12 @@ import ./sound/speaker { Speaker }
 import ./rules/stripes as striping
 import ./rules/tunes { Preset }
 
+const demonstration_speed = 190
+
 pub var tune = Preset.waterhole.tune()
 pub var duet = Duet()
 pub var hands = Hands()
+pub var has_begun = false
 pub var is_playing = false
 pub var is_hands_free = false
 pub var has_sound = true
@@ -27,6 +30,14 @@ pub fn play() {
   @has_sound = Speaker.switch_on()
   @updated_at = speaker.clock_ms()
   @is_playing = true
+  @has_begun = true
+}
+
+// Plays both parts, from a speed at which the phantoms are only a few seconds away.
+pub fn demonstrate() {
+  if @duet.is_speeding_up { @duet.speed = max(@duet.speed, demonstration_speed) }
+  @is_hands_free = true
+  play()
 }
 
 pub fn pause() {

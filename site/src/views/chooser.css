@@ -1,7 +1,6 @@
 /* Its size ignores what's in it, so the xylophone stays put as stripes come and go. */
 .chooser { display: flex; flex-direction: column; gap: 0.5rem; contain: size }
 hgroup { display: grid; gap: 0 }
-h2 { font-size: 1.25rem }
 p, .players { color: var(--muted-foreground); font-size: 0.8rem }
 .choices { display: flex; flex: 1; flex-direction: column; gap: 0.5rem; overflow: auto; outline: none }
 

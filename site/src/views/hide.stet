@@ -1,6 +1,7 @@
 // The zebra's hide, on which the notes drift to the left inside their stripes.
 import ../rules/notes { Bar, Player }
 import ../rules/stripes { Stripe }
+import ../rules/audition
 import ../rules/mix
 import ../session
 import ../spotlight
@@ -10,6 +11,9 @@ const shadow_offsets = [-96.0, -56.0, 56.0, 96.0]
 
 // This many beats cover what's to come at the fastest speed.
 const beats_ahead = 4
+
+// The preview stops short of the last notes, so that its stripes run off the edge.
+const preview_margin_ms = 400
 
 pub view Hide() {
   live drift = shapes.now_x - shapes.x_of(session.duet.now)
@@ -22,8 +26,7 @@ pub view Hide() {
     aria-label="The latest notes, in {session.stripes.size.with_noun("stripe", "stripes")}"
   >
     <g class="drift" transform="translate({@drift} 0)">
-      for stripe in session.stripes key stripe.id { <Shadows stripe={stripe}/> }
-      for stripe in session.stripes key stripe.id { <Band stripe={stripe}/> }
+      <Pattern stripes={session.stripes}/>
     </g>
     <rect
       class="future"
@@ -34,6 +37,27 @@ pub view Hide() {
     <line class="now" x1={shapes.now_x} x2={shapes.now_x} y2={shapes.height}/>
     <g class="cues" transform="translate({@drift} 0)"><Cues/></g>
   </svg>
+}
+
+// Until she begins, the hide has a still picture of what the tune will become.
+pub view Preview() {
+  live found = audition.stripes_of(session.tune)
+
+  <svg
+    class="hide"
+    viewBox="0 0 {shapes.width} {shapes.height}"
+    preserveAspectRatio="xMaxYMid slice"
+    aria-hidden="true"
+  >
+    <g transform="translate({shapes.width - shapes.x_of(audition.length_ms - preview_margin_ms)} 0)">
+      <Pattern stripes={@found}/>
+    </g>
+  </svg>
+}
+
+view Pattern(stripes: [Stripe]) {
+  for stripe in stripes key stripe.id { <Shadows stripe={stripe}/> }
+  for stripe in stripes key stripe.id { <Band stripe={stripe}/> }
 }
 
 view Shadows(stripe: Stripe) {

@@ -35,7 +35,13 @@ pub view Pad() {
       <br/>
       "Hold it to keep going."
     </span>
-    <span class="timing">{verdict(session.duet.timing, session.duet.streak)}</span>
+    <span class="timing">
+      if session.is_hands_free {
+        "Being played for you"
+      } else {
+        {verdict(session.duet.timing, session.duet.streak)}
+      }
+    </span>
   </Playable>
 }
 

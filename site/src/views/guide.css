@@ -1,0 +1,30 @@
+.welcome {
+  position: absolute;
+  top: 50%;
+  left: 50%;
+  display: grid;
+  justify-items: center;
+  gap: 0.7rem;
+  width: min(30rem, 90%);
+  padding: clamp(0.8rem, 2vw, 1.5rem);
+  translate: -50% -50%;
+  border-radius: 14px;
+  text-align: center;
+  background: var(--panel);
+  box-shadow: 0 0 0 4px var(--hide), 0 12px 40px #0008;
+}
+
+.welcome h2 { font-size: clamp(1.1rem, 2.4vw, 1.55rem) }
+.coach { color: #f3d9a8; font-size: 1.05rem }
+
+.story {
+  display: grid;
+  grid-template-columns: repeat(auto-fit, minmax(min(18rem, 100%), 1fr));
+  gap: 1.5rem 2.5rem;
+  margin-top: 1.5rem;
+}
+
+.story h2 { margin-bottom: 0.5rem }
+.story p, dl, dd { color: #cdbfac; font-size: 0.925rem; line-height: 1.6 }
+dl { display: grid; grid-template-columns: auto 1fr; gap: 0.1rem 0.9rem }
+dd { margin: 0 }
