@@ -2,6 +2,7 @@
 import ./keyboard
 import ./views/xylophone { Pad, Xylophone }
 import ./views/chooser { Chooser }
+import ./views/parts { Parts, TunePicker }
 import ./session
 import ./sound/speaker { Speaker, WebSpeaker }
 import ./views/guide { Coach, Story, Welcome }
@@ -12,7 +13,7 @@ with Speaker = WebSpeaker {}
 
 view Page() {
   <main class="dark" on.keydown={keyboard.key_down(event)} on.keyup={keyboard.key_up(event)}>
-    <h1>"Melodies in the Stripes"</h1>
+    <header><h1>"Melodies in the Stripes"</h1><TunePicker/></header>
     if not session.has_sound {
       <p class="alert warning" role="alert">
         "This browser can't make sound, but you can still watch the stripes."
@@ -27,6 +28,7 @@ view Page() {
     </div>
     <div class="pair"><Xylophone/><Pad/></div>
     <Transport/>
+    <Parts/>
     <Story/>
   </main>
 }

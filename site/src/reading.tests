@@ -21,3 +21,10 @@ pub fn open_fast(address: Str = "/") -> BrowserTab {
 }
 
 pub fn stripe_names(tab: BrowserTab) -> List<Text> { tab.texts(css(".choice strong")) }
+
+// The bars of both parts in the order that they're played, as digits.
+pub fn score(tab: BrowserTab) -> Text {
+  List
+    .filled_by(12, i => tab.value("Partner's note {i + 1}") + tab.value("Your note {i + 1}"))
+    .join("")
+}

@@ -5,16 +5,17 @@ import ./rules/mix
 import ./spotlight
 import ./sound/speaker { Speaker }
 import ./rules/stripes as striping
-import ./rules/tunes { Preset }
+import ./library
+import ./rules/tunes
 
 const demonstration_speed = 190
 
-pub var tune = Preset.waterhole.tune()
 pub var duet = Duet()
 pub var hands = Hands()
 pub var has_begun = false
 pub var is_playing = false
 pub var is_hands_free = false
+pub var is_writing = false
 pub var has_sound = true
 
 // When the duet was last brought up to date.
@@ -53,8 +54,8 @@ pub fn toggle_playing() {
 pub fn tap(hold: Hold) {
   play()
   catch_up()
-  bar = if hold is :bar(chosen) { chosen } else { @tune.your_bar(@duet.beat.number) }
-  sound(@duet.strike(bar))
+  bar = if hold is :bar(chosen) { chosen } else { library.tune.your_bar(@duet.beat.number) }
+  perform(@duet.strike(bar))
 }
 
 pub fn press(finger: Finger, hold: Hold) {
@@ -79,6 +80,8 @@ pub fn set_speed(speed: duets.Speed) {
 
 pub fn toggle_speeding_up() { @duet.is_speeding_up = not @duet.is_speeding_up }
 
+pub fn toggle_writing() { @is_writing = not @is_writing }
+
 pub fn toggle_hands_free() {
   @is_hands_free = not @is_hands_free
   if @is_hands_free { play() }
@@ -88,13 +91,18 @@ fn catch_up() {
   elapsed = speaker.clock_ms() - @updated_at
   @updated_at += elapsed
   resting: Hold = if @is_hands_free { :part } else { :nothing }
-  if @duet.advance(elapsed, @tune, @hands.held(@duet.now) else resting) is some(id) { sound(id) }
+  if @duet.advance(elapsed, library.tune, @hands.held(@duet.now) else resting) is some(id) {
+    perform(id)
+  }
 }
 
-fn sound(id: Int) {
+fn perform(id: Int) {
   note = @duet.woven.notes.last_where(other => other.id == id) else panic("it was just added")
   at = @updated_at + note.at - @duet.now
   Speaker.strike(id, note.bar, at, mix.loudness_of(note, spotlight.highlight).gain)
+  if @is_writing and note.player == :you {
+    library.set_bar(tunes.offbeat_of(@duet.beat.number), note.bar)
+  }
 }
 
 task keep_time {

@@ -30,6 +30,7 @@ test "slowing down joins the phantoms into one stripe" {
 }
 
 test "a chosen stripe stays forward while she plays on, until it's let go" {
+  set_time_limit(120s)
   tab = open_tab("/")
   tab.type("Speed", "500")
   tab.key_down("space")

@@ -6,6 +6,11 @@ pub const beats = 12
 // In each beat the partner plays one note, and then she plays one.
 pub const pulses = 2 * beats
 
+pub type Pulse = Int where 0 <= it < pulses
+
+// Both parts repeat, so a beat can have any number.
+pub fn offbeat_of(beat: Int) -> Pulse { 2 * beat.floor_mod(beats) + 1 }
+
 pub type Tune { pub readonly bars: List<Bar> } where bars.size == pulses
 
 // A tune is written as one digit for each pulse, which is the bar to strike.
@@ -22,10 +27,11 @@ pub fn Tune.from_bars(bars: [Bar]) -> Tune? {
 
 pub fn Tune.digits(self) -> Text { @bars.map(bar => "{bar}").join("") }
 
-// Both parts repeat, so a beat can have any number.
-pub fn Tune.partner_bar(self, beat: Int) -> Bar { @bars[2 * beat.floor_mod(beats)] }
+pub fn Tune.partner_bar(self, beat: Int) -> Bar { @bars[offbeat_of(beat) - 1] }
 
-pub fn Tune.your_bar(self, beat: Int) -> Bar { @bars[2 * beat.floor_mod(beats) + 1] }
+pub fn Tune.your_bar(self, beat: Int) -> Bar { @bars[offbeat_of(beat)] }
+
+pub fn Tune.set_bar(edit self, pulse: Pulse, bar: Bar) { @bars[pulse] = bar }
 
 pub table Preset | title: Str    | digits: Str {
   waterhole      | "Waterhole"   | "711822918700711822716600"

@@ -3,6 +3,7 @@ import ../rules/notes { Bar, Player }
 import ../rules/stripes { Stripe }
 import ../rules/audition
 import ../rules/mix
+import ../library
 import ../session
 import ../spotlight
 import ./shapes
@@ -41,7 +42,7 @@ pub view Hide() {
 
 // Until she begins, the hide has a still picture of what the tune will become.
 pub view Preview() {
-  live found = audition.stripes_of(session.tune)
+  live found = audition.stripes_of(library.tune)
 
   <svg
     class="hide"
@@ -97,10 +98,10 @@ view Cues() {
 
   for beat in @coming key beat.number {
     if beat.at > session.duet.now {
-      <Dot at={beat.at} bar={session.tune.partner_bar(beat.number)} player={:partner}/>
+      <Dot at={beat.at} bar={library.tune.partner_bar(beat.number)} player={:partner}/>
     }
     if beat.offbeat() >= session.duet.now {
-      <Dot at={beat.offbeat()} bar={session.tune.your_bar(beat.number)} player={:you}/>
+      <Dot at={beat.offbeat()} bar={library.tune.your_bar(beat.number)} player={:you}/>
     }
   }
 }

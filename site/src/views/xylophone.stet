@@ -2,12 +2,13 @@
 import ../keyboard
 import ../rules/duet { Hold, Timing }
 import ../rules/notes { Bar, bar_count }
+import ../library
 import ../session
 
 const glow_ms = 400
 
 live glowing = session.duet.woven.notes.filter(note => 0 <= session.duet.now - note.at < glow_ms)
-live suggested = session.tune.your_bar(session.duet.beat_to_answer())
+live suggested = library.tune.your_bar(session.duet.beat_to_answer())
 
 pub view Xylophone() {
   <div class="xylophone" role="group" aria-label="Xylophone">

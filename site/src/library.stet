@@ -1,0 +1,18 @@
+// The tunes to choose from. Each keeps her changes while she tries the others.
+import ./rules/notes { Bar }
+import ./rules/tunes { Preset, Pulse, Tune }
+
+pub data Entry { title: Text, original: Tune, tune: Tune }
+
+pub var entries = Preset.all.map(preset => entry(preset.title, preset.tune()))
+pub var chosen = 0
+pub live tune = @entries[@chosen].tune
+pub live is_changed = @tune != @entries[@chosen].original
+
+fn entry(title: Str, original: Tune) -> Entry { Entry { title, original, tune: original } }
+
+pub fn choose(index: Int) { @chosen = index }
+
+pub fn set_bar(pulse: Pulse, bar: Bar) { @entries[@chosen].tune.set_bar(pulse, bar) }
+
+pub fn restore() { @entries[@chosen].tune = @entries[@chosen].original }

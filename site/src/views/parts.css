@@ -1,0 +1,69 @@
+.tunes { display: flex; flex-wrap: wrap; gap: 0.4rem }
+.tunes button { border-radius: 1rem }
+.tunes [aria-pressed="true"] { color: var(--ink); background: var(--hide) }
+
+.parts {
+  display: grid;
+  grid-template-columns: minmax(0, 1fr);
+  gap: 0.9rem;
+  margin-top: 0.6rem;
+  padding: clamp(0.75rem, 2vw, 1.25rem);
+  border-radius: 16px;
+  background: var(--panel);
+}
+
+.score {
+  position: relative;
+  display: flex;
+  border: 0.6rem solid var(--night);
+  border-radius: 10px;
+  background: var(--night);
+}
+
+.score svg { position: absolute; width: 100%; height: 100% }
+
+polyline {
+  fill: none;
+  stroke: var(--player);
+  stroke-width: 2;
+  opacity: 0.5;
+  vector-effect: non-scaling-stroke;
+}
+
+.step {
+  position: relative;
+  flex: 1;
+  height: 160px;
+  background-image: repeating-linear-gradient(transparent 0 7.5px, #ffffff12 7.5px 8.5px, transparent 8.5px 16px);
+}
+
+.current { background-color: #ffffff12 }
+
+/* The slider is invisible, and the mark is drawn where its thumb is. */
+.step input {
+  position: absolute;
+  inset: 0;
+  width: 100%;
+  min-width: 0;
+  height: 100%;
+  margin: 0;
+  appearance: auto;
+  writing-mode: vertical-lr;
+  direction: rtl;
+  opacity: 0;
+  cursor: ns-resize;
+}
+
+.mark {
+  position: absolute;
+  left: calc(50% - 8px);
+  width: 16px;
+  height: 16px;
+  background: var(--player);
+  pointer-events: none;
+  transition: bottom 0.12s;
+}
+
+.partner .mark { border-radius: 50% }
+.you .mark { rotate: 45deg; scale: 0.88 }
+input:is(:hover, :focus-visible) + .mark { outline: 2px solid var(--hide); outline-offset: 2px }

@@ -1,0 +1,53 @@
+import test_tabs { css, open_tab, wait }
+import ../listening { FakeSpeaker, heard }
+import ../reading { open_fast, score, stripe_names }
+import ../sound/speaker { Speaker }
+
+with test_tabs, Speaker = FakeSpeaker {}
+
+test "another tune is shown and played" {
+  tab = open_fast()
+  tab.click("Three foals")
+  wait(3s)
+  expect score(tab) == "840951804915840941850419"
+  expect heard()[..4].map(note => note.1) == [8, 4, 0, 9]
+  expect stripe_names(tab) == ["High phantom", "Middle phantom", "Low phantom"]
+  expect tab.name_of(css(".current.you input")) == "Your note 11"
+}
+
+test "a moved note is played, and is kept until the tune is restored" {
+  tab = open_fast()
+  expect tab.is_disabled("Restore the tune")
+  tab.type("Your note 2", "5")
+  wait(700ms)
+  expect heard().map(note => note.1) == [7, 1, 1, 5]
+  tab.click("Gallop")
+  tab.click("Waterhole")
+  expect score(tab) == "711522918700711822716600"
+  expect tab.attribute(css("polyline.you"), "points")
+    == "1,8 3,4 5,7 7,8 9,2 11,9 13,8 15,1 17,7 19,8 21,3 23,9"
+  tab.click("Restore the tune")
+  expect score(tab) == "711822918700711822716600"
+}
+
+test "a note follows the pointer that drags it" {
+  tab = open_tab("/")
+  tab.point_at("Your note 1", 20.0, 136.0)
+  tab.pointer_down()
+  tab.point_at("Your note 1", 20.0, 24.0)
+  tab.pointer_up()
+  expect tab.value("Your note 1") == "8"
+  expect tab.attribute(css(".step:nth-of-type(2) .mark"), "style") == "bottom: 80%;"
+}
+
+test "the bars that she strikes go into her part only when she asks" {
+  tab = open_tab("/")
+  tab.click("Play")
+  wait(800ms)
+  tab.press("h")
+  tab.click("Write the bars I strike into my part")
+  wait(800ms)
+  tab.key_down("g")
+  wait(900ms)
+  expect score(tab) == "711424918700711822716600"
+}
