@@ -13,6 +13,9 @@ pub view TunePicker() {
         {entry.title}
       </button>
     }
+    <button class="small" on.click={library.invent()}>
+      <Icon name={icons.dices}/>"Invent a tune"
+    </button>
   </div>
 }
 

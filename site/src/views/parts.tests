@@ -51,3 +51,16 @@ test "the bars that she strikes go into her part only when she asks" {
   wait(900ms)
   expect score(tab) == "711424918700711822716600"
 }
+
+test "an invention has phantoms, and replaces the last one unless she changed that" {
+  tab = open_fast()
+  tab.click("Invent a tune")
+  first = score(tab)
+  tab.click("Invent a tune")
+  expect score(tab) != first
+  tab.type("Your note 1", "4")
+  tab.click("Invent a tune")
+  expect tab.texts(css(".tunes [aria-pressed]"))[4..] == ["Invention 2", "Invention 3"]
+  wait(4s)
+  expect stripe_names(tab) == ["High phantom", "Low phantom"]
+}
