@@ -1,4 +1,5 @@
 // Melodies in the Stripes: a xylophone duet in which the ear finds tunes that nobody plays.
+import widgets/toasts
 import ./keyboard
 import ./views/xylophone { Pad, Xylophone }
 import ./views/chooser { Chooser }
@@ -30,5 +31,6 @@ view Page() {
     <Transport/>
     <Parts/>
     <Story/>
+    <toasts.ToastList/>
   </main>
 }

@@ -1,4 +1,7 @@
 // The tunes to choose from. Each keeps her changes while she tries the others.
+import browser
+import router
+import widgets/toasts
 import ./rules/invention
 import ./rules/notes { Bar }
 import ./rules/tunes { Preset, Pulse, Tune }
@@ -34,4 +37,24 @@ pub fn invent() {
 fn add(title: Str, added: Tune) {
   @entries.push(entry(title, added))
   @chosen = @entries.size - 1
+}
+
+task open_shared_tune {
+  digits = router.query("tune") else return
+  if Tune.parse(digits) is some(shared) {
+    add("Shared tune", shared)
+  } else {
+    toasts.show("The tune in that link couldn't be read, so here is one of ours.", kind: :warning)
+  }
+}
+
+pub action copy_link() {
+  skip if running
+
+  link = "{window.location.origin}{window.location.pathname}?tune={@tune.digits()}"
+  if await Clipboard.write(link) {
+    toasts.show("Copied a link to this tune.", kind: :success)
+  } else {
+    toasts.show("This browser wouldn't copy the link. It's {link}", kind: :warning, duration: 0s)
+  }
 }

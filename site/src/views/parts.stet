@@ -49,6 +49,7 @@ pub view Parts() {
       <button class="end" disabled={not library.is_changed} on.click={library.restore()}>
         <Icon name={icons.rotate_ccw}/>"Restore the tune"
       </button>
+      <button on.click={library.copy_link()}><Icon name={icons.link}/>"Copy a link"</button>
     </div>
   </section>
 }

@@ -64,3 +64,20 @@ test "an invention has phantoms, and replaces the last one unless she changed th
   wait(4s)
   expect stripe_names(tab) == ["High phantom", "Low phantom"]
 }
+
+test "a link carries a changed tune to a friend" {
+  tab = open_tab("/")
+  tab.type("Partner's note 1", "9")
+  tab.click("Copy a link")
+  (_, query) = (tab.copied() else "").cut('?')
+  expect query == "tune=911822918700711822716600"
+  friend = open_tab("/?{query else ""}", browser: "phone")
+  expect score(friend) == "911822918700711822716600"
+  expect friend.attribute("Shared tune", "aria-pressed") == "true"
+}
+
+test "a damaged link is explained, and the page still has a tune" {
+  tab = open_tab("/?tune={each("", "9118", "91182291870071182271660x")}")
+  expect tab.has_text(css(".toast"), "couldn't be read")
+  expect score(tab) == "711822918700711822716600"
+}
