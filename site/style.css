@@ -13,6 +13,7 @@
   --gold: #f2b84b;
   --partner: #45c8c0;
   --you: #ff7f45;
+  background: var(--night);
 }
 
 body {
@@ -25,5 +26,7 @@ body {
 .partner { --player: var(--partner) }
 .you { --player: var(--you) }
 
+h1, h2, p { margin: 0 }
 h2 { font: 600 1.25rem / 1.25 var(--font-heading) }
+main { --secondary: #43342b; --muted-foreground: #bfb09d }
 kbd { border-color: #75635a; border-radius: 5px; color: inherit }

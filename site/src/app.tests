@@ -73,3 +73,21 @@ test "a browser without sound says so, and still draws" {
   expect tab.has_text(css("main"), "can't make sound") == not works
   expect dots(tab, ".stripe").size == 1
 }
+
+test "the page fits a phone, and the pad stays put as stripes and advice change" {
+  set_time_limit(120s)
+  tab = open_tab("/")
+  tab.resize(each(340, 1280), 800)
+  tab.type("Speed", "500")
+  pad = tab.bounding_box("Your next note")
+  tab.key_down("space")
+  wait(2s)
+  tab.key_up("space")
+  expect tab.is_visible("High phantom") and tab.bounding_box("Your next note") == pad
+  expect not tab.overflows_horizontally(css("html"))
+}
+
+test "random use never breaks the page" {
+  set_time_limit(180s)
+  open_tab("/").run_random_steps(30)
+}

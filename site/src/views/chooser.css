@@ -54,3 +54,12 @@ p, .players { color: var(--muted-foreground); font-size: 0.8rem }
 
 .tally.partner::before { border-radius: 50% }
 .tally.you::before { rotate: 45deg; scale: 0.9 }
+
+@media (max-width: 52rem) {
+  .chooser { height: 7.5rem }
+  hgroup, .about, kbd, .choice :global(svg) { display: none }
+  .choices { flex-direction: row }
+  .choice { flex: 1 0 6.5rem; align-content: center; padding: 0.3rem 0.5rem }
+  .choice strong { font-size: 0.9rem }
+  .tallies { grid-template-columns: 1fr; line-height: 1.3 }
+}

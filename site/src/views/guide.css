@@ -28,3 +28,21 @@
 .story p, dl, dd { color: #cdbfac; font-size: 0.925rem; line-height: 1.6 }
 dl { display: grid; grid-template-columns: auto 1fr; gap: 0.1rem 0.9rem }
 dd { margin: 0 }
+
+@media (max-width: 52rem) {
+  /* It hangs over the empty list of stripes, so that the hide still shows. */
+  .welcome {
+    inset: auto 0 -5.45rem;
+    z-index: 1;
+    gap: 0.4rem;
+    width: auto;
+    translate: none;
+    border-radius: 10px;
+    box-shadow: none;
+  }
+
+  .welcome p { font-size: 0.875rem }
+
+  /* There's room for the longest advice, so that a change of words doesn't move the instrument. */
+  .coach { min-height: 2lh; font-size: min(0.95rem, 3.7vw); line-height: 1.35 }
+}

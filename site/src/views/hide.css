@@ -2,7 +2,7 @@
   display: block;
   width: 100%;
   aspect-ratio: 960 / 400;
-  min-height: 13rem;
+  min-height: 21.5rem;
   border-radius: 16px;
   background: var(--hide);
 }
@@ -16,7 +16,9 @@
   paint-order: stroke;
 }
 
-.shadow { fill: #6e5a4a }
+.shadows { fill: #6e5a4a }
+.far { transition: fill-opacity 0.6s }
+.crowded .far { fill-opacity: 0 }
 .dot { fill: var(--player) }
 .future { fill: #e6d7bc }
 .now { stroke: var(--ink); stroke-width: 2 }
@@ -27,9 +29,13 @@
   stroke-width: 3;
 }
 
-.band, .shadow, .dot { transition: fill 0.2s, stroke 0.2s }
+.band, .shadows, .dot { transition: fill 0.2s, stroke 0.2s }
 .sounding { cursor: pointer }
 .forward .band { stroke: var(--gold) }
 .behind .band { fill: #cdbc9f }
-.shadow.behind { fill: #6e5a4a1c }
+.shadows.behind { fill: #6e5a4a1c }
 .dot.behind { fill: color-mix(in srgb, var(--player) 30%, transparent) }
+
+@media (max-width: 52rem) {
+  .hide { min-height: 12.5rem }
+}

@@ -8,7 +8,8 @@ import ../session
 import ../spotlight
 import ./shapes
 
-const shadow_offsets = [-96.0, -56.0, 56.0, 96.0]
+const near_shadows = [-56.0, 56.0]
+const far_shadows = [-96.0, 96.0]
 
 // This many beats cover what's to come at the fastest speed.
 const beats_ahead = 4
@@ -57,14 +58,21 @@ pub view Preview() {
 }
 
 view Pattern(stripes: [Stripe]) {
-  for stripe in stripes key stripe.id { <Shadows stripe={stripe}/> }
-  for stripe in stripes key stripe.id { <Band stripe={stripe}/> }
+  <g>
+    for stripe in stripes key stripe.id { <Shadows stripe={stripe}/> }
+  </g>
+  <g>
+    for stripe in stripes key stripe.id { <Band stripe={stripe}/> }
+  </g>
 }
 
 view Shadows(stripe: Stripe) {
-  for i, offset in shadow_offsets key i {
-    <path class="shadow" class.behind={is_behind(stripe)} d={shapes.shadow(stripe.notes, offset)}/>
-  }
+  <g class="shadows" class.behind={is_behind(stripe)} class.crowded={session.sounding.size > 2}>
+    for i, offset in near_shadows key i { <path d={shapes.shadow(stripe.notes, offset)}/> }
+    for i, offset in far_shadows key i {
+      <path class="far" d={shapes.shadow(stripe.notes, offset)}/>
+    }
+  </g>
 }
 
 // A stripe is chosen as the pointer goes down, since it will have moved by the end of a click.

@@ -67,3 +67,9 @@ polyline {
 .partner .mark { border-radius: 50% }
 .you .mark { rotate: 45deg; scale: 0.88 }
 input:is(:hover, :focus-visible) + .mark { outline: 2px solid var(--hide); outline-offset: 2px }
+
+@media (max-width: 52rem) {
+  .tunes { flex-wrap: nowrap; overflow-x: auto }
+  .tunes button { flex: none }
+  .step .mark { scale: 0.7 }
+}

@@ -69,6 +69,7 @@
   color: var(--ink);
   font-weight: 400;
   line-height: 1.45;
+  white-space: normal;
   background: linear-gradient(#ff9a63, var(--you));
   box-shadow: inset 0 -5px #0003;
 }
@@ -87,4 +88,15 @@
 
 @media (hover: none) {
   .letter, .keys { display: none }
+}
+
+@media (max-height: 46rem) {
+  .xylophone { height: 8.75rem }
+}
+
+@media (max-width: 52rem) {
+  .xylophone { gap: 1%; height: 5.75rem; padding: 0 1% }
+  .pad { gap: 0.25rem }
+  .suggested { bottom: 5%; scale: 0.8 }
+  .pad br { display: none }
 }

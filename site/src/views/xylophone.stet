@@ -32,7 +32,7 @@ pub view Pad() {
     <span>
       "Tap "
       <span class="keys">"here or "<kbd>"Space"</kbd>" "</span>
-      "in each gap."
+      "in each gap. "
       <br/>
       "Hold it to keep going."
     </span>
