@@ -18,7 +18,7 @@ pub var is_hands_free = false
 pub var is_writing = false
 pub var has_sound = true
 
-// When the duet was last brought up to date.
+// What the speaker's clock reads at the duet's `now`. A pause can put this slightly in the future.
 var updated_at = 0
 
 // The duet changes in every frame, so this keeps the stripes from being gathered as often.
@@ -29,7 +29,7 @@ pub live sounding = striping.sounding(@stripes, @duet.now)
 pub fn play() {
   if @is_playing { return }
   @has_sound = Speaker.switch_on()
-  @updated_at = speaker.clock_ms()
+  @updated_at = max(@updated_at, speaker.clock_ms())
   @is_playing = true
   @has_begun = true
 }
@@ -43,6 +43,7 @@ pub fn demonstrate() {
 
 pub fn pause() {
   @is_playing = false
+  @updated_at += @duet.come_to_rest()
   lift_all()
 }
 
@@ -88,7 +89,7 @@ pub fn toggle_hands_free() {
 }
 
 fn catch_up() {
-  elapsed = speaker.clock_ms() - @updated_at
+  elapsed = max(0, speaker.clock_ms() - @updated_at)
   @updated_at += elapsed
   resting: Hold = if @is_hands_free { :part } else { :nothing }
   if @duet.advance(elapsed, library.tune, @hands.held(@duet.now) else resting) is some(id) {

@@ -77,6 +77,16 @@ pub fn Duet.advance(edit self, elapsed_ms: Int, tune: Tune, hold: Hold) -> ignor
   @woven.add(Strike { at: @beat.end(), bar: tune.partner_bar(@beat.number + 1), player: :partner })
 }
 
+// A note that's waiting will sound even if she pauses. This skips ahead to it, so that her next
+// note can't be put in front of one that she has already heard. Returns how far it skipped.
+pub fn Duet.come_to_rest(edit self) -> Int {
+  claim every note in @woven.notes { note.at <= @now }
+
+  skipped = max(0, (@woven.notes.last()?.at else @now) - @now)
+  @now += skipped
+  skipped
+}
+
 // Her own strike sounds just when she makes it, and is never moved onto the offbeat.
 pub fn Duet.strike(edit self, bar: Bar) -> ignorable Int { @answer(@now, bar) }
 

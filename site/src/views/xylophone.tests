@@ -103,3 +103,17 @@ test "a hold ends when the mouse is let go somewhere else" {
   wait(1200ms)
   expect bars() == [5, 7, 5, 1, 2]
 }
+
+test "a note that sounds just after Pause is drawn before the one that ends the pause" {
+  tab = open_steady()
+  tab.click("Play")
+  wait(350ms)
+  tab.press("p")
+  pause_ms = each(10, 1000)
+  wait(Duration.from_ms(pause_ms))
+  tab.press("l")
+  wait(900ms)
+  struck_at = max(0, pause_ms - 50)
+  expect heard() == [(0, 7), (struck_at, 8), (struck_at + 800, 1)]
+  expect dots(tab, ".stripe:nth-of-type(1)")[..2] == ["96,118", "96,85"]
+}
