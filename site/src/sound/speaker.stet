@@ -1,6 +1,6 @@
 // Plays notes through the browser. It's a port so that a test can listen to what the page plays.
 import browser
-import ../rules/notes { Bar, bar_count }
+import ../rules/notes { Bar }
 import ./timbre
 
 pub port Speaker {
@@ -26,7 +26,8 @@ data Voice { id: Int, volume: GainNode }
 type Rig {
   context: AudioContext,
   output: GainNode,
-  bars: List<AudioBuffer>,
+  // Each is made when its bar is first struck, since making them all would delay her first note.
+  recordings: Map<Int, AudioBuffer> = Map(),
   voices: List<Voice> = [],
   // How far the audio clock is ahead of the page's, in seconds.
   clock_offset: F64 = 0.0,
@@ -75,7 +76,7 @@ fn Rig.new() -> Rig {
   limiter = DynamicsCompressorNode(context, threshold: -3, knee: 0, ratio: 20, attack: 0.001)
   output.connect(limiter)
   limiter.connect(context.destination)
-  Rig { context, output, bars: List.filled_by(bar_count, bar => recording(bar)) }
+  Rig { context, output }
 }
 
 fn recording(bar: Bar) -> AudioBuffer {
@@ -86,12 +87,13 @@ fn recording(bar: Bar) -> AudioBuffer {
 }
 
 fn Rig.strike(edit self, id: Int, bar: Bar, at: Int, gain: F64) {
+  if not @recordings.has(bar) { @recordings[bar] = recording(bar) }
   delay_ms = max(0, at - clock_ms())
 
   // While the audio is stopped, timed notes would pile up and then all sound together.
   if delay_ms > 0 and @context.state != :running { return }
 
-  source = AudioBufferSourceNode(@context, buffer: @bars[bar])
+  source = AudioBufferSourceNode(@context, buffer: @recordings.get(bar))
   volume = GainNode(@context, gain: gain)
   source.connect(volume)
   volume.connect(@output)
