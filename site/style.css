@@ -3,7 +3,8 @@
 @palette { color: #f2b84b; gray: warm }
 
 :root {
-  --font-heading: "Iowan Old Style", "Palatino Linotype", Palatino, Georgia, "Liberation Serif", serif;
+  --font-heading:
+    "Iowan Old Style", "Palatino Linotype", Palatino, Georgia, "Liberation Serif", serif;
   --radius: 10px;
   --night: #1b1411;
   --panel: #2a201b;
@@ -19,7 +20,8 @@
 body {
   min-height: 100dvh;
   color: var(--hide);
-  background: radial-gradient(90rem 34rem at 50% -12rem, #5e321b, transparent) no-repeat var(--night);
+  background:
+    radial-gradient(90rem 34rem at 50% -12rem, #5e321b, transparent) no-repeat var(--night);
 }
 
 /* Whatever stands for one of the players has that player's name as a class. */

@@ -9,7 +9,14 @@ main {
   background: none;
 }
 
-header { display: flex; flex-wrap: wrap; align-items: center; justify-content: space-between; gap: 0.6rem }
+header {
+  display: flex;
+  flex-wrap: wrap;
+  align-items: center;
+  justify-content: space-between;
+  gap: 0.6rem;
+}
+
 h1 { font-size: 2rem; font-weight: 600; line-height: 1.1 }
 
 .pair { display: grid; grid-template-columns: minmax(0, 1fr) 17.5rem; gap: 0.85rem 1.1rem }

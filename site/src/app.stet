@@ -1,14 +1,14 @@
 // Melodies in the Stripes: a xylophone duet in which the ear finds tunes that nobody plays.
 import widgets/toasts
 import ./keyboard
-import ./views/xylophone { Pad, Xylophone }
-import ./views/chooser { Chooser }
-import ./views/parts { Parts, TunePicker }
 import ./session
 import ./sound/speaker { Speaker, WebSpeaker }
+import ./views/chooser { Chooser }
 import ./views/guide { Coach, Story, Welcome }
 import ./views/hide { Hide, Preview }
+import ./views/parts { Parts, TunePicker }
 import ./views/transport { Transport }
+import ./views/xylophone { Pad, Xylophone }
 
 with Speaker = WebSpeaker {}
 

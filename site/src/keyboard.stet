@@ -1,8 +1,8 @@
 // The computer's keyboard as an instrument, and its shortcuts.
 import widgets/shortcuts { Command }
 import ./rules/duet { Hold }
-import ./rules/notes { Bar }
 import ./rules/mix { Highlight }
+import ./rules/notes { Bar }
 import ./session
 import ./spotlight
 

@@ -1,12 +1,12 @@
 // What's being played, and the clock that moves it along.
+import ./library
 import ./rules/duet as duets { Duet, Hold }
 import ./rules/hands as fingers { Finger, Hands }
 import ./rules/mix
-import ./spotlight
-import ./sound/speaker { Speaker }
 import ./rules/stripes as striping
-import ./library
 import ./rules/tunes
+import ./sound/speaker { Speaker }
+import ./spotlight
 
 const demonstration_speed = 190
 

@@ -2,7 +2,15 @@
 .chooser { display: flex; flex-direction: column; gap: 0.5rem; contain: size }
 hgroup { display: grid; gap: 0 }
 p, .players { color: var(--muted-foreground); font-size: 0.8rem }
-.choices { display: flex; flex: 1; flex-direction: column; gap: 0.5rem; overflow: auto; outline: none }
+
+.choices {
+  display: flex;
+  flex: 1;
+  flex-direction: column;
+  gap: 0.5rem;
+  overflow: auto;
+  outline: none;
+}
 
 .waiting {
   display: grid;
@@ -32,7 +40,14 @@ p, .players { color: var(--muted-foreground); font-size: 0.8rem }
 }
 
 .choice:hover { border-color: var(--gold) }
-.choice strong { display: flex; align-items: center; gap: 0.4rem; font: 600 1.15rem var(--font-heading) }
+
+.choice strong {
+  display: flex;
+  align-items: center;
+  gap: 0.4rem;
+  font: 600 1.15rem var(--font-heading);
+}
+
 .phantom { color: var(--gold) }
 .about, .tallies { grid-column: 1 / -1; font-size: 0.82rem }
 .tallies { display: grid; grid-template-columns: 1fr 1fr; font-variant-numeric: tabular-nums }

@@ -8,7 +8,8 @@ pub view Welcome() {
   <div class="welcome">
     <h2>"Two players. Tunes that neither plays."</h2>
     <p>
-      "Play between your partner's notes. As you both speed up, your ear will pull them apart into new melodies."
+      "Play between your partner's notes. As you both speed up, your ear will pull them "
+      "apart into new melodies."
     </p>
     <div class="row">
       <button class="primary" on.click={session.play()}>

@@ -1,9 +1,9 @@
 // The zebra's hide, on which the notes drift to the left inside their stripes.
-import ../rules/notes { Bar, Player }
-import ../rules/stripes { Stripe }
+import ../library
 import ../rules/audition
 import ../rules/mix
-import ../library
+import ../rules/notes { Bar, Player }
+import ../rules/stripes { Stripe }
 import ../session
 import ../spotlight
 import ./shapes
@@ -44,6 +44,7 @@ pub view Hide() {
 // Until she begins, the hide has a still picture of what the tune will become.
 pub view Preview() {
   live found = audition.stripes_of(library.tune)
+  live drift = shapes.width - shapes.x_of(audition.length_ms - preview_margin_ms)
 
   <svg
     class="hide"
@@ -51,7 +52,7 @@ pub view Preview() {
     preserveAspectRatio="xMaxYMid slice"
     aria-hidden="true"
   >
-    <g transform="translate({shapes.width - shapes.x_of(audition.length_ms - preview_margin_ms)} 0)">
+    <g transform="translate({@drift} 0)">
       <Pattern stripes={@found}/>
     </g>
   </svg>

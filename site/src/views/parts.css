@@ -34,7 +34,8 @@ polyline {
   position: relative;
   flex: 1;
   height: 160px;
-  background-image: repeating-linear-gradient(transparent 0 7.5px, #ffffff12 7.5px 8.5px, transparent 8.5px 16px);
+  background-image:
+    repeating-linear-gradient(transparent 0 7.5px, #ffffff12 7.5px 8.5px, transparent 8.5px 16px);
 }
 
 .current { background-color: #ffffff12 }

@@ -1,8 +1,8 @@
 // The instrument. The partner sits on its far side, and she sits on the near one.
 import ../keyboard
+import ../library
 import ../rules/duet { Hold, Timing }
 import ../rules/notes { Bar, bar_count }
-import ../library
 import ../session
 
 const glow_ms = 400
