@@ -13,6 +13,19 @@ test "the partner's notes are drawn by their time and pitch, with the next ones 
   expect dots(tab, ".cues")[..2] == ["576,283", "672,52"]
 }
 
+test "a note is on the line as it sounds, inside its stripe" {
+  tab = open_tab("/")
+  tab.click("Play")
+  wait(400ms)
+  tab.click("Pause")
+  expect dots(tab, ".stripe") == ["96,118"]
+  expect tab.attribute(css(".drift"), "transform") == "translate(714 0)"
+  expect tab.attribute(css(".cues"), "transform") == "translate(714 0)"
+  expect tab.attribute(css(".now"), "x1") == "810"
+  outline = tab.attribute(css(".band"), "d") else ""
+  expect outline.contains(" 96,91 ") and outline.contains(" 96,145 ")
+}
+
 test "fast notes are drawn in a low stripe and a high one" {
   tab = open_tab("/")
   tab.type("Speed", "500")

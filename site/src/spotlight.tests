@@ -9,6 +9,7 @@ test "the phantoms are listed with each player's share of their notes" {
   wait(1700ms)
   expect stripe_names(tab) == ["High phantom", "Low phantom"]
   expect tab.texts(css(".choice .tally")) == ["3 partner's", "2 yours", "3 partner's", "4 yours"]
+  expect tab.texts(css(".choice kbd")) == ["1", "2"]
 }
 
 test "a phantom becomes the partner's own stripe once her notes have left it" {

@@ -26,6 +26,8 @@ test "a moved note is played, and is kept until the tune is restored" {
   expect score(tab) == "711522918700711822716600"
   expect tab.attribute(css("polyline.you"), "points")
     == "1,8 3,4 5,7 7,8 9,2 11,9 13,8 15,1 17,7 19,8 21,3 23,9"
+  expect tab.attribute(css("polyline.partner"), "points")
+    == "0,2 2,8 4,7 6,0 8,1 10,9 12,2 14,8 16,7 18,2 20,3 22,9"
   tab.click("Restore the tune")
   expect score(tab) == "711822918700711822716600"
 }

@@ -117,3 +117,24 @@ test "a note that sounds just after Pause is drawn before the one that ends the 
   expect heard() == [(0, 7), (struck_at, 8), (struck_at + 800, 1)]
   expect dots(tab, ".stripe:nth-of-type(1)")[..2] == ["96,118", "96,85"]
 }
+
+test "a hold ends when the tab is hidden, since the key may be let go elsewhere" {
+  tab = open_steady()
+  tab.key_down("g")
+  tab.hide()
+  tab.show()
+  tab.click("Play")
+  wait(1300ms)
+  expect bars() == [4, 7, 1]
+}
+
+test "a bar glows from when the partner strikes it, and not before" {
+  tab = open_steady()
+  tab.click("Play")
+  wait(370ms)
+  expect tab.count(css(".glow")) == 0
+  wait(60ms)
+  expect tab.texts(css(".log:has(.glow.partner)")) == ["K"]
+  wait(400ms)
+  expect tab.count(css(".glow")) == 0
+}
