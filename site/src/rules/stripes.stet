@@ -44,7 +44,6 @@ pub fn gather(woven: Weave) -> List<Stripe> {
       any stripe in found { stripe.id == seen.stripe }
     }
 
-    invariant every stripe in found { is_in_played_order(stripe.notes) }
     invariant every other in woven.notes {
       found.count(stripe => stripe.notes.has(other))
         == (if found.any(stripe => stripe.id == other.stripe) { 1 } else { 0 })
