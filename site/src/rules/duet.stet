@@ -30,6 +30,9 @@ pub fn Beat.offbeat(self) -> Int { @at + @pulse_ms }
 
 fn Beat.end(self) -> Int { @at + 2 * @pulse_ms }
 
+// Claims work out a beat's times with this, so that they don't share a slip with the code.
+spec fn Beat.pulse(self, count: Int) -> Int { @at + count * @pulse_ms }
+
 fn Beat.next(self, speed: Speed) -> Beat {
   Beat { number: @number + 1, at: @end(), pulse_ms: pulse_ms(speed) }
 }
@@ -56,6 +59,18 @@ pub type Duet {
   pub readonly streak: Int = 0,
   pub readonly timing: Timing? = none,
 }
+  claim @beat.at <= @now <= @beat.pulse(2) and @beat.pulse_ms > lookahead_ms
+
+  // A note that's waiting to sound is on the next pulse, and isn't far off.
+  claim every note in @woven.notes {
+    if note.at > @now {
+      note.at <= @now + lookahead_ms and (note.at == @beat.pulse(1) or note.at == @beat.pulse(2))
+    }
+  }
+
+  // The partner never skips a beat or plays it twice: as each draws near, one note is waiting.
+  claim @woven.notes.count(note => note.player == :partner and note.at == @beat.pulse(2))
+    == (if @beat.pulse(2) <= @now + lookahead_ms { 1 } else { 0 })
 
 // It opens on an offbeat, so a note that she strikes to begin is in time, and the partner follows.
 pub fn Duet.new(speed: Speed = starting_speed, is_speeding_up: Bool = true) -> Duet {
@@ -66,11 +81,29 @@ pub fn Duet.new(speed: Speed = starting_speed, is_speeding_up: Bool = true) -> D
 // Lets time pass, and returns the id of the note that's now about to sound, if there's a new one.
 // If the page has stalled, the music waits for it, and doesn't catch up in a burst.
 pub fn Duet.advance(edit self, elapsed_ms: Int, tune: Tune, hold: Hold) -> ignorable Int? {
+  spec later = old @now + elapsed_ms.clamp(0, lookahead_ms)
+  spec remembered = (old @woven.notes).filter(note => note.at >= later - 5000)
+  claim @now == later
+
+  // The notes of the last five seconds stay just as they were, and only the returned one is new.
+  claim @woven.notes.size == remembered.size + (if result is none { 0 } else { 1 })
+  claim @woven.notes[..remembered.size] == remembered
+
+  // That one is still to come. It's the partner's next note, or what she holds, on her offbeat.
+  claim if result is some(id) and @woven.notes.last() is some(note) {
+    note.id == id and note.at > @now and match note.player {
+      :partner => note.at == @beat.pulse(2) and note.bar == tune.partner_bar(@beat.number + 1)
+      :you => note.at == @beat.pulse(1)
+        and (hold == :bar(note.bar) or (hold == :part and note.bar == tune.your_bar(@beat.number)))
+    }
+  }
+
   seen_until = @now + lookahead_ms
-  @now += elapsed_ms.clamp(0, lookahead_ms)
+  reached = @now + elapsed_ms.clamp(0, lookahead_ms)
+  if reached >= @beat.end() { @finish_beat() }
+  @now = reached
   horizon = @now + lookahead_ms
   @woven.forget_before(@now - memory_ms)
-  if @now >= @beat.end() { @finish_beat() }
 
   if seen_until < @beat.offbeat() <= horizon { return @play_held(tune, hold) }
   if not seen_until < @beat.end() <= horizon { return none }
@@ -88,7 +121,17 @@ pub fn Duet.come_to_rest(edit self) -> Int {
 }
 
 // Her own strike sounds just when she makes it, and is never moved onto the offbeat.
-pub fn Duet.strike(edit self, bar: Bar) -> ignorable Int { @answer(@now, bar) }
+pub fn Duet.strike(edit self, bar: Bar) -> ignorable Int {
+  claim @woven.has(result, Strike { at: old @now, bar, player: :you }) and @now == old @now
+  claim @woven.notes.size == old @woven.notes.size + 1
+
+  // A note that has sounded never moves to another stripe.
+  claim every i, note in old @woven.notes {
+    if note.at <= @now { @woven.notes[i] == note }
+  }
+
+  @answer(@now, bar)
+}
 
 // The beat whose gap she should aim for next.
 pub fn Duet.beat_to_answer(self) -> Int {
@@ -105,6 +148,8 @@ pub fn Duet.coming_beats(self, count: Size) -> List<Beat> {
 }
 
 fn Duet.play_held(edit self, tune: Tune, hold: Hold) -> Int? {
+  proved require @beat.pulse(1) <= @now + lookahead_ms
+
   if @beat.answer is not none { return none }
   match hold {
     :nothing => none
@@ -114,6 +159,8 @@ fn Duet.play_held(edit self, tune: Tune, hold: Hold) -> Int? {
 }
 
 fn Duet.answer(edit self, at: Int, bar: Bar) -> Int {
+  proved require at == @now or at == @beat.pulse(1) <= @now + lookahead_ms
+
   timing = @beat.timing(at)
   @timing = timing
   if @beat.answer != :in_the_gap {
@@ -133,4 +180,5 @@ fn Duet.finish_beat(edit self) {
   }
 
   @beat = @beat.next(@speed)
+  @now = @beat.at
 }

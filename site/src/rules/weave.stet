@@ -16,7 +16,16 @@ pub type Weave { pub readonly notes: List<Note>, next_id: Int }
   claim is_in_played_order(@notes)
   claim every note in @notes { note.id < @next_id }
 
+  // The speaker knows a note by its id, so no two may share one.
+  claim every later in 0..@notes.size {
+    every earlier in 0..later { @notes[earlier].id != @notes[later].id }
+  }
+
 pub fn Weave.new() -> Weave { Weave { notes: [], next_id: 0 } }
+
+pub spec fn Weave.has(self, id: Int, strike: Strike) -> Bool {
+  any note in @notes { note.id == id and note.strike() == strike }
+}
 
 // The partner's notes are added a moment before they sound, so one of hers can arrive later and
 // still go in front of one. The notes after it are then sorted again. Returns the new note's id.
@@ -26,6 +35,11 @@ pub fn Weave.add(edit self, strike: Strike) -> ignorable Int {
   claim any i in 0..@notes.size { @notes[i].id == result and @notes[i].strike() == strike }
   claim every i, note in old @notes {
     @notes[if note.at <= strike.at { i } else { i + 1 }].strike() == note.strike()
+  }
+
+  // Each note keeps its id, and those that come before the strike keep their stripes too.
+  claim every i, note in old @notes {
+    if note.at <= strike.at { @notes[i] == note } else { @notes[i + 1].id == note.id }
   }
 
   id = @next_id
