@@ -9,6 +9,11 @@ pub fn dots(tab: BrowserTab, group: Str) -> List<Text> {
   })
 }
 
+// The dots of each stripe on the hide.
+pub fn dots_by_stripe(tab: BrowserTab) -> List<List<Text>> {
+  List.filled_by(tab.count(css(".stripe")), i => dots(tab, ".stripe:nth-of-type({i + 1})"))
+}
+
 pub fn speed(tab: BrowserTab) -> Text { tab.texts(css(".pace b")).join("") }
 
 // Opens the page with both parts playing fast. The first note is at 400 ms, and the rest follow

@@ -2,9 +2,8 @@
 import ./library
 import ./rules/duet as duets { Duet, Hold }
 import ./rules/hands as fingers { Finger, Hands }
-import ./rules/mix
 import ./rules/stripes as striping
-import ./rules/tunes
+import ./rules/tunes { Tune }
 import ./sound/speaker { Speaker }
 import ./spotlight
 
@@ -53,6 +52,19 @@ pub fn toggle_playing() {
 
 // Any note of hers wakes the partner, so there's no note that isn't on the hide.
 pub fn tap(hold: Hold) {
+  // A tap adds one note of hers, on the very bar that she asked for, and that note is sounded.
+  claim Duet.strike.calls.size == 1
+  claim before Duet.strike(struck_in, struck) {
+    match hold {
+      :bar(asked) => struck == asked
+      else => last Tune.your_bar(_, beat) returned next
+        and beat == struck_in.beat.number
+        and struck == next
+    }
+  }
+
+  claim after Duet.strike(_, _) returned id { perform(id) called }
+
   play()
   catch_up()
   bar = if hold is :bar(chosen) { chosen } else { library.tune.your_bar(@duet.beat.number) }
@@ -89,6 +101,13 @@ pub fn toggle_hands_free() {
 }
 
 fn catch_up() {
+  // The speaker gets each note that the duet adds, and no other.
+  claim Duet.advance.calls.size == 1
+  claim last Duet.advance returned added and match added {
+    some(id) => Speaker.strike.calls.size == 1 and Speaker.strike(id: id) called
+    none => Speaker.strike never called
+  }
+
   elapsed = max(0, speaker.clock_ms() - @updated_at)
   @updated_at += elapsed
   resting: Hold = if @is_hands_free { :part } else { :nothing }
@@ -98,9 +117,20 @@ fn catch_up() {
 }
 
 fn perform(id: Int) {
+  // Whatever is highlighted, the note is struck once, on its own bar and at its own time.
+  claim Speaker.strike.calls.size == 1
+  claim before Speaker.strike(struck_id, struck_bar, struck_at, _) {
+    any played in old @duet.woven.notes {
+      played.id == id
+        and struck_id == id
+        and struck_bar == played.bar
+        and struck_at - old @updated_at == played.at - old @duet.now
+    }
+  }
+
   note = @duet.woven.notes.last_where(other => other.id == id) else panic("it was just added")
   at = @updated_at + note.at - @duet.now
-  Speaker.strike(id, note.bar, at, mix.loudness_of(note, spotlight.highlight).gain)
+  spotlight.strike(note, at)
   if @is_writing and note.player == :you {
     library.set_bar(tunes.offbeat_of(@duet.beat.number), note.bar)
   }

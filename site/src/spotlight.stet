@@ -1,5 +1,6 @@
 // What she has brought forward. The duet never hears of it, so it can't affect which notes come.
 import ./rules/mix { Highlight, Sound }
+import ./rules/notes { Note }
 import ./session
 import ./sound/speaker { Speaker }
 import ./sound/timbre
@@ -14,7 +15,23 @@ pub live highlight: Highlight = match @chosen {
 
 // Choosing the same thing again lets it go.
 pub fn toggle(choice: Highlight) {
+  claim never uses Speaker
+
   @chosen = if @highlight == choice { :nothing } else { choice }
+}
+
+// This is all that the session may use here (see package.stet), and it gives nothing back.
+pub fn strike(note: Note, at: Int) {
+  claim Speaker.strike.calls.size == 1
+  claim before Speaker.strike(id, bar, time, gain) {
+    id == note.id
+      and bar == note.bar
+      and time == at
+      and last mix.loudness_of(note, _) returned loudness
+      and gain == loudness.gain
+  }
+
+  Speaker.strike(note.id, note.bar, at, mix.loudness_of(note, @highlight).gain)
 }
 
 live ringing = session.duet.woven.notes.filter(note => session.duet.now - note.at < timbre.ring_ms)
@@ -29,6 +46,14 @@ task follow_highlight {
 
 fn rebalance(balanced: [Sound]) {
   claim Speaker.strike never called
+
+  // Each note is set to its own loudness, and none is left out.
+  claim Speaker.set_gain.calls.size == balanced.size
+  claim before Speaker.set_gain(id, gain) {
+    balanced.get(Speaker.set_gain.calls.size) is some(sound)
+      and id == sound.note.id
+      and gain == sound.loudness.gain
+  }
 
   for sound in balanced { Speaker.set_gain(sound.note.id, sound.loudness.gain) }
 }

@@ -1,6 +1,7 @@
-import test_tabs { css, open_tab, wait }
+import test_tabs { BrowserTab, css, open_tab, wait }
 import ./listening { FakeSpeaker, heard, latest_gains }
-import ./reading { dots, open_fast, stripe_names }
+import ./playing { Step, open_session, take_step }
+import ./reading { dots, dots_by_stripe, open_fast, score, speed, stripe_names }
 
 with test_tabs, Speaker = FakeSpeaker {}
 
@@ -65,6 +66,69 @@ test "the same notes sound at the same times, whatever is highlighted" {
 
   bars = [7, 1, 1, 8, 2, 2, 9, 1, 8, 7, 0, 0, 7, 1, 1, 8, 2, 2, 7, 1, 6, 6, 0, 0]
   expect heard() == List.filled_by(24, i => (120 * i, bars[i]))
+}
+
+test "her taps strike the bars that she asks for, whatever is highlighted" {
+  tab = open_tab("/")
+  tab.click("Speed up as I play")
+  tab.press("g")
+  tab.click(each("Single stripe", "Partner", "You"))
+  wait(800ms)
+  tab.press("space")
+  wait(30ms)
+  tab.press("k")
+  expect tab.count(css(".chooser [aria-pressed=true]")) == 1
+  expect heard() == [(0, 4), (400, 7), (800, 1), (830, 7)]
+}
+
+type Choice = by_digit(Digit) | in_the_list | partner | you | escape
+type Digit = Int where 1 <= it <= 3
+type Script = List<(Choice, Step)> where it.size <= 6
+
+data Outcome { struck: List<(Int, Int, Int)>, drawn: List<List<Text>>, speed: Text, score: Text }
+
+fn choose(tab: BrowserTab, choice: Choice) {
+  match choice {
+    :by_digit(digit) => tab.press("{digit}")
+    :in_the_list => tab.press_in(css(".choice:nth-of-type(1)"), "enter")
+    :partner => tab.click("Partner")
+    :you => tab.click("You")
+    :escape => tab.press("escape")
+  }
+}
+
+fn play_through(script: Script, is_highlighting: Bool) -> Outcome {
+  began = Clock.now()
+  earlier = Speaker.strike.calls.size
+  tab = open_session()
+  wait(1s)
+  for (choice, step) in script {
+    if is_highlighting { choose(tab, choice) }
+    take_step(tab, step)
+  }
+
+  outcome = Outcome {
+    struck: Speaker.strike.calls[earlier..].map(
+      call => (call.args.id, call.args.at, Int(call.args.bar))
+    ),
+    drawn: dots_by_stripe(tab),
+    speed: speed(tab),
+    score: score(tab),
+  }
+
+  // This pauses it. Closing it would cut a frame off from the fake speaker, which panics.
+  tab.hide()
+
+  // A stall ends at a frame, so the next run has to meet the frames at the same moments.
+  wait(began + 1m - Clock.now())
+  outcome
+}
+
+test "any session has the same notes and stripes with highlights as without" (script: Script) {
+  set_time_limit(120s)
+  plain = play_through(script, false)
+  expect not plain.struck.is_empty()
+  expect play_through(script, true) == plain
 }
 
 test "a stripe can be chosen on the hide, and in a pause that plays nothing" {
