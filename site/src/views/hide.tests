@@ -1,0 +1,142 @@
+// Holds what the hide draws, and what the list says of it, against what the speaker was given.
+import test_tabs { BrowserTab, css, open_tab, wait }
+import ../listening { FakeSpeaker }
+import ../playing { Step, open_session, take_step }
+import ../reading { dots, dots_by_stripe }
+import ../sound/speaker { Speaker }
+
+with test_tabs, Speaker = FakeSpeaker {}
+
+data Mark { x: F64, bar: Int, is_hers: Bool }
+
+fn marks(tab: BrowserTab, stripe: Str) -> List<Mark> {
+  places = dots(tab, stripe)
+  List.filled_by(places.size, i => {
+    [x, y] = places[i].split(',').list().filter_map(part => part.to_float()) else panic("no point")
+    Mark {
+      x,
+      bar: ((349.0 - y) / 33.0).to_int() else panic("no bar"),
+      is_hers: tab.is_visible(css("{stripe} .dot.you:nth-of-type({i + 1})")),
+    }
+  })
+}
+
+// Reads each stripe's notes, and expects its band to go above and below each of them.
+fn drawn_stripes(tab: BrowserTab) -> List<List<Mark>> {
+  List.filled_by(tab.count(css(".stripe")), i => {
+    stripe = ".stripe:nth-of-type({i + 1})"
+    found = marks(tab, stripe)
+    outline = tab.attribute(css("{stripe} .band"), "d") else ""
+    expect tab.is_visible(css("{stripe} .band")) and not found.is_empty()
+    for mark in found {
+      y = 349 - 33 * mark.bar
+      expect outline.contains(" {mark.x},{y - 27} ") and outline.contains(" {mark.x},{y + 27} ")
+    }
+
+    found
+  })
+}
+
+fn is_in_order(stripe: [Mark], played: [Mark]) -> Bool {
+  var matched = 0
+  for mark in played {
+    if stripe.get(matched) == mark { matched += 1 }
+  }
+
+  matched == stripe.size
+}
+
+// She has to have been brought forward from the start, so that a note's gain says whose it is.
+fn expect_hide_shows_what_was_heard(tab: BrowserTab, opened: Moment) {
+  by_stripe = drawn_stripes(tab)
+  var drawn = by_stripe.flat_map(stripe => stripe)
+  drawn.sort_with((a, b) => a.x < b.x)
+  struck = Speaker.strike.calls.sorted_by(call => call.args.at)
+
+  // The hide remembers five seconds, and a pause can skip ahead by a tenth of one.
+  recent = struck.count(call => call.args.at >= (Clock.now() - opened).ms() - 4900)
+  expect recent <= drawn.size <= struck.size and not drawn.is_empty()
+
+  played = List.filled_by(drawn.size, i => {
+    call = struck[struck.size - drawn.size + i]
+    Mark { x: drawn[i].x, bar: call.args.bar, is_hers: call.args.gain == 1.0 }
+  })
+
+  for mark in played {
+    expect drawn.count(other => other == mark) == played.count(other => other == mark)
+  }
+
+  for stripe in by_stripe { expect is_in_order(stripe, played) }
+}
+
+// Chooses each listed stripe, to see which one it is on the hide.
+fn expect_list_describes_hide(tab: BrowserTab) {
+  expect tab.count(css(".choice")) == tab.count(css(".stripe.sounding"))
+  for place in 1..=tab.count(css(".choice")) {
+    choice = ".choice:nth-of-type({place})"
+    tab.press_in(css(choice), "enter")
+    found = marks(tab, ".stripe.forward")
+    hers = found.count(mark => mark.is_hers)
+    expect tab.texts(css("{choice} .tally")) == ["{found.size - hers} partner's", "{hers} yours"]
+
+    words = tab.texts(css(choice)).join("")
+    if words.contains("phantom") { expect 0 < hers < found.size }
+    expect words.contains("Neither of you") == words.contains("phantom")
+    expect words.contains("Your partner alone") == (hers == 0)
+    expect words.contains("You alone") == (hers == found.size)
+  }
+}
+
+type Steps = List<Step> where it.size <= 8
+
+test "in any session, each note is drawn in one stripe, in played order" (steps: Steps) {
+  set_time_limit(120s)
+  opened = Clock.now()
+  tab = open_session()
+  tab.click("You")
+  wait(1s)
+  for step in steps { take_step(tab, step) }
+
+  expect_hide_shows_what_was_heard(tab, opened)
+  expect_list_describes_hide(tab)
+}
+
+test "three phantoms are drawn whole, as old notes are forgotten" {
+  set_time_limit(120s)
+  opened = Clock.now()
+  tab = open_session()
+  tab.click("You")
+  wait(7s)
+
+  // These are the notes from 2080 ms to 7000 ms.
+  expect dots_by_stripe(tab).map(stripe => stripe.size).sorted() == [13, 14, 15]
+  expect tab.count(css(".choice .phantom")) == 3
+  expect_hide_shows_what_was_heard(tab, opened)
+  expect_list_describes_hide(tab)
+}
+
+test "a crowd of stripes is drawn, with those that have ended and those of one note" {
+  set_time_limit(120s)
+  opened = Clock.now()
+  tab = open_tab("/")
+  tab.click("You")
+  for _ in 0..2 {
+    for key in "a f j ; a f j ; a s d a".split(' ') { tab.press(key) }
+    wait(2400ms)
+  }
+
+  for key in "a a a a a f j ;".split(' ') { tab.press(key) }
+
+  sizes = dots_by_stripe(tab).map(stripe => stripe.size)
+  expect sizes.size >= 8 and sizes.has(1) and tab.count(css(".choice")) < sizes.size
+  expect_hide_shows_what_was_heard(tab, opened)
+  expect_list_describes_hide(tab)
+}
+
+test "the preview has a stripe for each of a tune's phantoms" {
+  tab = open_tab("/")
+  tab.click("Three foals")
+
+  // Five seconds hold 40 notes at the preview's speed.
+  expect dots_by_stripe(tab).map(stripe => stripe.size) == [14, 13, 13]
+}
