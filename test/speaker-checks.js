@@ -1,0 +1,176 @@
+// What the page has to sound like. speaker.mjs runs this in Chromium.
+import { record, samplesPerMs } from "./studio.js";
+
+// Five equal steps to the octave.
+const barHz = [220, 253, 290, 333, 383, 440, 505, 581, 667, 766];
+const waterhole = [7, 1, 1, 8, 2, 2, 9, 1, 8, 7, 0, 0, 7, 1, 1, 8, 2, 2, 7, 1, 6, 6, 0, 0];
+
+// How loud a note is, beside one that's struck with nothing highlighted.
+const forward = 1.0 / 0.6;
+const behind = 0.09 / 0.6;
+
+// The audio clock's blocks and the limiter's delay put a note up to this far from the page's clock.
+const slackMs = 12;
+
+// A note is recognized by this much of its start.
+const knockMs = 60;
+
+const results = [];
+
+async function check(title, body) {
+  results.push({ title, failure: await body().then(() => null, error => String(error)) });
+}
+
+function expectWithin(low, high, value, what) {
+  if (low <= value && value <= high) return;
+  throw new Error(`${what} is ${value}, and should be from ${low} to ${high}`);
+}
+
+function expectLoudness(expected, value, what) {
+  expectWithin(0.95 * expected, 1.05 * expected, value, `the loudness of ${what}`);
+}
+
+const part = (wave, fromMs, toMs) => wave.subarray(fromMs * samplesPerMs, toMs * samplesPerMs);
+const peak = wave => wave.reduce((most, sample) => Math.max(most, Math.abs(sample)), 0);
+const crossings = wave => wave.slice(1).filter((next, i) => (next < 0) !== (wave[i] < 0)).length;
+const slopeOf = wave => wave.map((_, i) => (wave[i + 1] ?? 0) - (wave[i - 1] ?? 0));
+
+// How many times over `wave` holds `pattern`, from the sample `start` on.
+function amountOf(pattern, wave, start = 0) {
+  let shared = 0, whole = 0;
+  for (let i = 0; i < pattern.length; i++) {
+    shared += pattern[i] * wave[start + i];
+    whole += pattern[i] * pattern[i];
+  }
+  return shared / whole;
+}
+
+function subtract(pattern, amount, wave, start) {
+  for (let i = 0; i < pattern.length; i++) wave[start + i] -= amount * pattern[i];
+}
+
+// The sound of each bar alone, from its first sample, which the first check records.
+const barSounds = [];
+
+// Finds each of the notes in turn and takes it out of the wave, which must leave nothing else.
+function findNotes(wave, notes) {
+  const rest = wave.slice();
+  const found = notes.map(({ ms, bar }) => {
+    const knock = part(barSounds[bar], 0, knockMs);
+    let start = 0, loudness = 0;
+    for (let at = (ms - slackMs) * samplesPerMs; at <= (ms + slackMs) * samplesPerMs; at++) {
+      const amount = amountOf(knock, rest, at);
+      if (amount > loudness) [start, loudness] = [at, amount];
+    }
+
+    subtract(barSounds[bar], loudness, rest, start);
+
+    // A note that starts between two samples leaves some of its slope behind.
+    const slope = slopeOf(barSounds[bar]);
+    subtract(slope, amountOf(part(slope, 0, knockMs), rest, start), rest, start);
+    return { ms: start / samplesPerMs, bar, loudness };
+  });
+
+  expectWithin(0, peak(wave) / 20, peak(rest), "the sound that's left without the notes");
+  return found;
+}
+
+async function strikeAlone(page, bar) {
+  await page.click(`Bar ${bar + 1}`);
+  await page.click("Pause");
+}
+
+await check("each bar sounds at once, at its pitch, and loud enough to hear", async () => {
+  const wave = await record(9000, async page => {
+    await page.click("Play");
+    await page.click("Pause");
+    for (const bar of barHz.keys()) {
+      await page.wait(800);
+      await strikeAlone(page, bar);
+    }
+  });
+
+  for (const [bar, hz] of barHz.entries()) {
+    const sound = part(wave, 800 * (bar + 1), 800 * (bar + 2));
+    const start = sound.findIndex(sample => sample !== 0);
+    barSounds.push(sound.subarray(start));
+    expectWithin(0.3, 0.5, peak(sound), `the level of bar ${bar}`);
+    expectWithin(0, slackMs, start / samplesPerMs, `the delay of bar ${bar}`);
+    expectWithin(hz - 1, hz + 1, crossings(part(sound, 150, 650)), `the pitch of bar ${bar}`);
+  }
+});
+
+const choices = {
+  "High phantom": pulse => waterhole[pulse] > 4,
+  "Low phantom": pulse => waterhole[pulse] <= 4,
+  "You": pulse => pulse % 2 === 1,
+};
+
+// The choice is made halfway through the tune, in a pause of 800 ms that lets the bars fall silent.
+for (const [choice, isChosen] of Object.entries(choices)) {
+  await check(`the parts interlock evenly, and "${choice}" changes loudness alone`, async () => {
+    const wave = await record(5000, async page => {
+      await page.setSpeed(500);
+      await page.click("Play my part for me");
+      await page.wait(1720);
+      await page.click("Pause");
+      await page.wait(800);
+      await page.click(choice);
+      await page.click("Play");
+      await page.wait(1440);
+    });
+
+    const due = waterhole.map((bar, i) => ({ ms: 400 + 120 * i + (i < 12 ? 0 : 800), bar }));
+    const found = findNotes(wave, due);
+    for (const [i, note] of found.entries()) {
+      expectLoudness(i < 12 ? 1 : isChosen(i) ? forward : behind, note.loudness, `note ${i}`);
+      if (i % 12 > 0) expectWithin(119, 121, note.ms - found[i - 1].ms, `the gap before note ${i}`);
+    }
+  });
+}
+
+await check("a highlight reaches a note that's ringing, and one that's waiting", async () => {
+  const wave = await record(2000, async page => {
+    await page.click("Play");
+    await page.wait(160);
+    await page.click("Bar 3");
+    await page.wait(160);
+    await page.click("Partner");
+  });
+
+  // Her note began at 160 ms. The partner's was sent at 304 ms, to sound at 400 ms.
+  const hers = wave.subarray(wave.findIndex(sample => sample !== 0));
+  const herLoudness = (from, to) => amountOf(part(barSounds[2], from, to), part(hers, from, to));
+  expectLoudness(1, herLoudness(0, 150), "her note before the highlight");
+  expectLoudness(behind, herLoudness(215, 230), "her note after it");
+  const [partners] = findNotes(part(wave, 380, 2000), [{ ms: 20, bar: 7 }]);
+  expectLoudness(forward, partners.loudness, "the partner's note");
+});
+
+await check("all ten bars at once, brought forward, don't clip", async () => {
+  const wave = await record(2000, async page => {
+    await page.click("You");
+    await page.click("Play");
+    await page.wait(288);
+    for (const bar of barHz.keys()) await page.click(`Bar ${bar + 1}`);
+  });
+
+  expectWithin(0.5, 1, peak(wave), "the level");
+});
+
+await check("notes that fall due while sound is refused don't pile up", async () => {
+  const wave = await record(3000, async page => {
+    page.allowSound(false);
+    await page.click("Play");
+    await page.wait(2000);
+    await page.click("Pause");
+    page.allowSound(true);
+    await page.click("Play");
+    await page.wait(800);
+  });
+
+  const [fourth] = findNotes(wave, [{ ms: 800, bar: 9 }]);
+  expectLoudness(1, fourth.loudness, "the partner's fourth note");
+});
+
+await fetch("report", { method: "POST", body: JSON.stringify(results) });

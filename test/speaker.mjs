@@ -1,0 +1,68 @@
+#!/usr/bin/env node
+// Checks the sound that the built page puts out, which a page test can't hear. This file serves the
+// site to Chromium, where speaker-checks.js plays it and reports back.
+import { spawn } from "node:child_process";
+import { once } from "node:events";
+import { existsSync } from "node:fs";
+import { mkdtemp, readFile, rm } from "node:fs/promises";
+import { createServer } from "node:http";
+import { tmpdir } from "node:os";
+import { basename, delimiter, extname, join } from "node:path";
+import { json } from "node:stream/consumers";
+
+const timeLimitMs = 240_000;
+const types = { ".html": "text/html", ".js": "text/javascript", ".svg": "image/svg+xml" };
+const checksPage = `<!doctype html><body><script type="module" src="speaker-checks.js"></script>`;
+
+function findChromium() {
+  const names = ["chromium", "chromium-browser", "google-chrome", "chrome-headless-shell"];
+  const folders = process.env.PATH.split(delimiter);
+  const paths = folders.flatMap(folder => names.map(name => join(folder, name)));
+  const found = process.env.CHROME_PATH ?? paths.find(path => existsSync(path));
+  if (!found) throw new Error("This needs Chromium, on PATH or in CHROME_PATH.");
+  return found;
+}
+
+async function fileAt(path) {
+  if (path === "/test/index.html") return checksPage;
+  if (path.startsWith("/test/")) return readFile(join(import.meta.dirname, basename(path)));
+  return readFile(join(process.env.SITE, path));
+}
+
+const chromium = findChromium();
+const report = Promise.withResolvers();
+const server = createServer(async (request, response) => {
+  if (request.method === "POST") {
+    report.resolve(await json(request));
+    return response.end();
+  }
+
+  const path = new URL(request.url, "http://127.0.0.1").pathname.replace(/\/$/, "/index.html");
+  const body = await fileAt(path).catch(() => null);
+  response.writeHead(body ? 200 : 404, { "content-type": types[extname(path)] ?? "text/plain" });
+  response.end(body);
+});
+await once(server.listen(0, "127.0.0.1"), "listening");
+
+const profile = await mkdtemp(join(tmpdir(), "speaker-"));
+const browser = spawn(chromium, [
+  "--headless",
+  "--disable-background-networking",
+  `--user-data-dir=${profile}`,
+  // Root can't have Chromium's sandbox.
+  ...(process.getuid?.() === 0 ? ["--no-sandbox"] : []),
+  `http://127.0.0.1:${server.address().port}/test/`,
+], { stdio: "ignore", timeout: timeLimitMs });
+const closed = once(browser, "close");
+
+const unfinished = [{ title: "the checks finish", failure: "Chromium stopped or timed out" }];
+const results = await Promise.race([report.promise, closed.then(() => unfinished)]);
+browser.kill();
+await closed;
+server.close();
+await rm(profile, { recursive: true, force: true, maxRetries: 10 });
+
+for (const { title, failure } of results) {
+  console.log(failure ? `FAILED: ${title}: ${failure}` : `ok: ${title}`);
+}
+process.exitCode = results.length === 0 || results.some(result => result.failure) ? 1 : 0;

@@ -1,0 +1,104 @@
+// Plays the built page in a frame and records it. Chromium's own Web Audio makes the samples, but
+// offline and by a clock that's moved from here, so a slow machine records the same sound.
+
+export const samplesPerMs = 48;
+
+const frameMs = 16;
+
+// A sound card takes samples a block at a time, so the audio clock moves in jumps.
+const blockSamples = 512;
+
+// Stands in for an AudioContext. Like a phone's, it stands still until the page resumes it.
+function makeTape(page, lengthMs) {
+  return new (class extends page.OfflineAudioContext {
+    isAllowed = true;
+    #isRunning = false;
+    #ms = 0;
+    #rendering = null;
+
+    get state() { return this.#isRunning ? "running" : "suspended"; }
+
+    async resume() { this.#isRunning ||= this.isAllowed; }
+
+    async roll(ms) {
+      if (!this.#isRunning) return;
+      const blocks = time => Math.floor(time * samplesPerMs / blockSamples);
+      this.#ms += ms;
+      if (blocks(this.#ms) === blocks(this.#ms - ms)) return;
+
+      const stopped = super.suspend(blocks(this.#ms) * blockSamples / this.sampleRate);
+      if (this.#rendering) await super.resume();
+      else this.#rendering = this.startRendering();
+      await stopped;
+    }
+
+    async finish() {
+      if (!this.#rendering) return new Float32Array(this.length);
+      await super.resume();
+      return (await this.#rendering).getChannelData(0);
+    }
+  })(1, lengthMs * samplesPerMs, 1000 * samplesPerMs);
+}
+
+function nextTurn() {
+  const { port1, port2 } = new MessageChannel();
+  port2.postMessage(null);
+  return new Promise(resolve => { port1.onmessage = resolve; });
+}
+
+// Opens the page afresh, lets `play` use it, and returns the samples since its audio began.
+export async function record(lengthMs, play) {
+  const frame = document.body.appendChild(document.createElement("iframe"));
+  frame.src = "/";
+  while (!frame.contentDocument?.querySelector("main")) {
+    await new Promise(resolve => setTimeout(resolve, 10));
+  }
+
+  const page = frame.contentWindow;
+  const main = page.document.querySelector("main");
+  const tape = makeTape(page, lengthMs);
+  const waiting = new Map();
+  let now = Math.ceil(page.performance.now()) + 0.001;
+  let requests = 0;
+  page.AudioContext = function () { return tape; };
+  page.performance.now = () => now;
+  page.requestAnimationFrame = callback => {
+    waiting.set(++requests, callback);
+    return requests;
+  };
+  page.cancelAnimationFrame = id => waiting.delete(id);
+
+  await play({
+    allowSound(isAllowed) { tape.isAllowed = isAllowed; },
+
+    async click(label) {
+      [...main.querySelectorAll("button")]
+        .find(button => (button.ariaLabel ?? button.textContent) === label)
+        .click();
+      await nextTurn();
+    },
+
+    async setSpeed(speed) {
+      const slider = main.querySelector("[aria-label=Speed]");
+      slider.value = speed;
+      slider.dispatchEvent(new page.Event("input", { bubbles: true }));
+      await nextTurn();
+    },
+
+    async wait(ms) {
+      for (let left = ms; left > 0; left -= frameMs) {
+        const step = Math.min(left, frameMs);
+        now += step;
+        await tape.roll(step);
+        const due = [...waiting.values()];
+        waiting.clear();
+        for (const callback of due) callback(now);
+        await nextTurn();
+      }
+    },
+  });
+
+  const samples = Float32Array.from(await tape.finish());
+  frame.remove();
+  return samples;
+}
