@@ -100,6 +100,15 @@ await check("each bar sounds at once, at its pitch, and loud enough to hear", as
   }
 });
 
+await check("the note that wakes the sound is as loud as any other", async () => {
+  const wave = await record(1000, async page => {
+    await strikeAlone(page, 0);
+    await page.wait(800);
+  });
+
+  expectLoudness(1, peak(wave) / peak(barSounds[0]), "her first note");
+});
+
 const choices = {
   "High phantom": pulse => waterhole[pulse] > 4,
   "Low phantom": pulse => waterhole[pulse] <= 4,
@@ -148,14 +157,17 @@ await check("a highlight reaches a note that's ringing, and one that's waiting",
 });
 
 await check("all ten bars at once, brought forward, don't clip", async () => {
-  const wave = await record(2000, async page => {
-    await page.click("You");
-    await page.click("Play");
-    await page.wait(288);
-    for (const bar of barHz.keys()) await page.click(`Bar ${bar + 1}`);
-  });
+  for (const ms of [0, 288]) {
+    const wave = await record(2000, async page => {
+      await page.click("You");
+      await page.click("Play");
+      await page.wait(ms);
+      for (const bar of barHz.keys()) await page.click(`Bar ${bar + 1}`);
+      await page.wait(100);
+    });
 
-  expectWithin(0.5, 1, peak(wave), "the level");
+    expectWithin(0.5, 1, peak(wave), `the level of a chord at ${ms} ms`);
+  }
 });
 
 await check("notes that fall due while sound is refused don't pile up", async () => {

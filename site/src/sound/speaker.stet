@@ -16,6 +16,7 @@ pub port Speaker {
 
 const master_gain = 0.7
 const gain_glide_seconds = 0.01
+const limiter_opening_seconds = 0.03
 const most_drift_seconds = 0.04
 
 // This is more notes than can be ringing at once.
@@ -26,6 +27,8 @@ data Voice { id: Int, volume: GainNode }
 type Rig {
   context: AudioContext,
   output: GainNode,
+  // When the limiter is ready for the first note, by the audio clock.
+  open_at: F64,
   // Each is made when its bar is first struck, since making them all would delay her first note.
   recordings: Map<Int, AudioBuffer> = Map(),
   voices: List<Voice> = [],
@@ -76,7 +79,12 @@ fn Rig.new() -> Rig {
   limiter = DynamicsCompressorNode(context, threshold: -3, knee: 0, ratio: 20, attack: 0.001)
   output.connect(limiter)
   limiter.connect(context.destination)
-  Rig { context, output }
+
+  // A new limiter starts out clamped down, and would muffle her first note as it slowly let go.
+  open_at = context.current_time + limiter_opening_seconds
+  limiter.release.value = 0.0
+  limiter.release.set_value_at_time(limiter.release.default_value, open_at)
+  Rig { context, output, open_at }
 }
 
 fn recording(bar: Bar) -> AudioBuffer {
@@ -97,7 +105,7 @@ fn Rig.strike(edit self, id: Int, bar: Bar, at: Int, gain: F64) {
   volume = GainNode(@context, gain: gain)
   source.connect(volume)
   volume.connect(@output)
-  source.start(if delay_ms == 0 { 0.0 } else { @steady_time() + F64(delay_ms) / 1000.0 })
+  source.start(if delay_ms == 0 { @open_at } else { @steady_time() + F64(delay_ms) / 1000.0 })
   @voices.push(Voice { id, volume })
   if @voices.size > voices_kept { _ = @voices.remove(0) }
 }
