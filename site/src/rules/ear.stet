@@ -21,6 +21,11 @@ const pace_notes = 4
 
 // The stripe that `note` most likely continues, or none if it sounds like the start of another.
 pub fn likely_stripe(earlier: [Note], note: Note) -> Int? {
+  // A note never joins a stripe that doesn't exist, or that's over.
+  claim if result is some(stripe) {
+    any other in earlier { other.stripe == stripe and note.at - other.at <= patience_ms }
+  }
+
   pace = pace_ms(earlier, note)
   ends = loose_ends(earlier, note.at)
   if pace >= unhurried_ms { return ends.first()?.stripe }

@@ -11,6 +11,7 @@ pub table Loudness | gain: F64 {
 
 // A note that's put behind can still be heard.
 claim every loudness: Loudness { loudness.gain > 0.0 }
+claim Loudness.behind.gain < Loudness.even.gain < Loudness.forward.gain
 
 pub data Sound { note: Note, loudness: Loudness }
 
@@ -28,6 +29,21 @@ pub fn balance(played: [Note], highlight: Highlight) -> List<Sound> {
       }
     }
   }
+
+  // So is each note of a highlighted player.
+  claim if highlight is :player(player) {
+    every sound in result {
+      (sound.loudness == :forward) == (sound.note.player == player)
+    }
+  }
+
+  // With nothing highlighted, no note stands out.
+  claim if highlight == :nothing {
+    every sound in result { sound.loudness == :even }
+  }
+
+  // A note rings on at the loudness that it would be struck with.
+  claim every sound in result { sound.loudness == loudness_of(sound.note, highlight) }
 
   played.map(note => Sound { note, loudness: loudness_of(note, highlight) })
 }

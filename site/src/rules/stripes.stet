@@ -26,6 +26,14 @@ pub type Stripe { pub readonly id: Int, pub readonly notes: List<Note>, pub read
     every note in @notes { note.player == player }
   }
 
+// It has both players and at least four notes, and leaves out three of the latest twelve.
+spec fn is_hidden_tune(stripe: Stripe, played: [Note]) -> Bool {
+  (any note in stripe.notes { note.player == :partner })
+    and (any note in stripe.notes { note.player == :you })
+    and stripe.notes.size >= 4
+    and played[max(0, played.size - 12)..].count(note => note.stripe != stripe.id) >= 3
+}
+
 pub fn gather(woven: Weave) -> List<Stripe> {
   // Every note belongs to exactly one stripe.
   claim every note in woven.notes { result.count(stripe => stripe.notes.has(note)) == 1 }
@@ -36,6 +44,16 @@ pub fn gather(woven: Weave) -> List<Stripe> {
   // No stripe shows a note that nobody played.
   claim every stripe in result {
     every note in stripe.notes { woven.notes.has(note) and note.stripe == stripe.id }
+  }
+
+  // A highlight names a stripe by its id, so no two may share one.
+  claim every later in 0..result.size {
+    every earlier in 0..later { result[earlier].id != result[later].id }
+  }
+
+  // No phantom goes unnamed.
+  claim every stripe in result {
+    (stripe.kind == :phantom) == is_hidden_tune(stripe, woven.notes)
   }
 
   var found = List<Stripe>()
@@ -81,6 +99,11 @@ fn last(members: [Note], count: Size) -> [Note] { members[max(0, members.size - 
 
 // The stripes that a note could still join, from the highest to the lowest.
 pub fn sounding(stripes: [Stripe], now: Int) -> List<Stripe> {
+  claim is_permutation(
+    result,
+    stripes.filter(stripe => stripe.notes.any(note => now - note.at <= 1600)),
+  )
+
   stripes
     .filter(stripe => stripe.notes.any(note => now - note.at <= ear.patience_ms))
     .sorted_by(stripe => -stripe.pitch())
