@@ -48,6 +48,26 @@ test "a chosen stripe stays forward while she plays on, until it's let go" {
   expect latest_gains(5).all(((_, gain)) => gain == 0.6)
 }
 
+test "each of three phantoms comes forward by its digit" {
+  (digit, name, bars) = each(("1", "High", [8, 9]), ("2", "Middle", [4, 5]), ("3", "Low", [0, 1]))
+  tab = open_session()
+  wait(2s)
+  tab.press(digit)
+  expect tab.attribute("{name} phantom", "aria-pressed") == "true"
+  expect latest_gains(6).all(((bar, gain)) => gain == (if bars.has(bar) { 1.0 } else { 0.09 }))
+}
+
+test "a waiting note comes forward when her tap draws it into the chosen stripe" {
+  tab = open_tab("/")
+  for key in ["f", "f", "f", "f"] { tab.press(key) }
+
+  tab.press("1")
+  wait(350ms)
+  expect latest_gains(1) == [(7, 0.09)]
+  tab.press("h")
+  expect latest_gains(2) == [(7, 1.0), (5, 1.0)]
+}
+
 test "a note begins at the right loudness, and isn't just turned down afterward" {
   tab = open_fast()
   tab.click("You")
@@ -139,6 +159,16 @@ test "a stripe can be chosen on the hide, and in a pause that plays nothing" {
   wait(1s)
   expect dots(tab, ".forward") == ["96,118", "182.4,85", "268.8,52"]
   expect tab.count(css(".stripe.behind")) == 1 and heard().size == 7
+}
+
+test "choosing a stripe on the hide doesn't disturb the notes" {
+  tab = open_fast()
+  wait(1050ms)
+  tab.fire_event(css(".stripe:nth-of-type(2)"), "pointerdown")
+  wait(650ms)
+  expect tab.attribute("Low phantom", "aria-pressed") == "true"
+  bars = [7, 1, 1, 8, 2, 2, 9, 1, 8, 7, 0, 0]
+  expect heard() == List.filled_by(12, i => (120 * i, bars[i]))
 }
 
 test "when the chosen stripe ends, the rest come back" {

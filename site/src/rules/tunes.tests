@@ -25,3 +25,7 @@ test "a tune is read back from its digits, and nothing else is read as one" {
   expect Preset.gallop.tune().digits() == digits
   expect Tune.parse(each("", "123", "{digits}0", "00611728009118272271160x")) is none
 }
+
+test "any tune comes back from the digits in its link" (tune: Tune) {
+  expect Tune.parse(tune.digits()) == tune
+}
