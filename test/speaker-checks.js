@@ -17,7 +17,9 @@ const knockMs = 60;
 
 const results = [];
 
+// The other checks rely on the sounds that the first one records.
 async function check(title, body) {
+  if (results[0]?.failure) return;
   results.push({ title, failure: await body().then(() => null, error => String(error)) });
 }
 
@@ -154,6 +156,22 @@ await check("a highlight reaches a note that's ringing, and one that's waiting",
   expectLoudness(behind, herLoudness(215, 230), "her note after it");
   const [partners] = findNotes(part(wave, 380, 2000), [{ ms: 20, bar: 7 }]);
   expectLoudness(forward, partners.loudness, "the partner's note");
+});
+
+await check("a highlight reaches all of ten notes that are ringing", async () => {
+  const tailOfRun = async choice => part(await record(2000, async page => {
+    for (const bar of barHz.keys()) {
+      await strikeAlone(page, bar);
+      await page.wait(48);
+    }
+
+    if (choice) await page.click(choice);
+  }), 580, 2000);
+
+  const even = await tailOfRun();
+  const rest = await tailOfRun("Partner");
+  subtract(even, behind, rest, 0);
+  expectWithin(0, 0.01, peak(rest) / peak(even), "the share that wasn't turned down");
 });
 
 await check("all ten bars at once, brought forward, don't clip", async () => {

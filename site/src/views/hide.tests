@@ -13,10 +13,12 @@ fn marks(tab: BrowserTab, stripe: Str) -> List<Mark> {
   places = dots(tab, stripe)
   List.filled_by(places.size, i => {
     [x, y] = places[i].split(',').list().filter_map(part => part.to_float()) else panic("no point")
+    dot = "{stripe} .dot:nth-of-type({i + 1})"
+    expect tab.is_visible(css(dot))
     Mark {
       x,
       bar: ((349.0 - y) / 33.0).to_int() else panic("no bar"),
-      is_hers: tab.is_visible(css("{stripe} .dot.you:nth-of-type({i + 1})")),
+      is_hers: tab.is_visible(css("{dot}.you")),
     }
   })
 }
