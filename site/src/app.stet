@@ -1,6 +1,7 @@
 // Melodies in the Stripes: a xylophone duet in which the ear finds tunes that nobody plays.
 import widgets/toasts
 import ./keyboard
+import ./rules/audition
 import ./rules/duet { Duet }
 import ./session
 import ./sound/speaker { Speaker, WebSpeaker }
@@ -14,8 +15,10 @@ import ./views/xylophone { Pad, Xylophone }
 with Speaker = WebSpeaker {}
 
 // No handler or task can add or sound a note, except through these, whose claims say which note.
-claim never uses Speaker.strike except [session.tap, session.catch_up]
 claim never uses Duet.strike except [session.tap]
+claim never uses Duet.advance except [session.catch_up, audition.stripes_of]
+claim never uses session.perform except [session.tap, session.catch_up]
+claim never uses Speaker.strike except [session.perform]
 
 view Page() {
   <main class="dark" on.keydown={keyboard.key_down(event)} on.keyup={keyboard.key_up(event)}>

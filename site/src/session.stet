@@ -65,6 +65,9 @@ pub fn tap(hold: Hold) {
 
   claim after Duet.strike(_, _) returned id { perform(id) called }
 
+  // The only other note that it can sound is one that has just fallen due.
+  claim last Duet.advance returned due and perform.calls.size == (if due is none { 1 } else { 2 })
+
   play()
   catch_up()
   bar = if hold is :bar(chosen) { chosen } else { library.tune.your_bar(@duet.beat.number) }
@@ -104,8 +107,8 @@ fn catch_up() {
   // The speaker gets each note that the duet adds, and no other.
   claim Duet.advance.calls.size == 1
   claim last Duet.advance returned added and match added {
-    some(id) => Speaker.strike.calls.size == 1 and Speaker.strike(id: id) called
-    none => Speaker.strike never called
+    some(id) => perform.calls.size == 1 and perform(id) called
+    none => perform never called
   }
 
   elapsed = max(0, speaker.clock_ms() - @updated_at)

@@ -114,6 +114,7 @@ pub fn Duet.advance(edit self, elapsed_ms: Int, tune: Tune, hold: Hold) -> ignor
 // note can't be put in front of one that she has already heard. Returns how far it skipped.
 pub fn Duet.come_to_rest(edit self) -> Int {
   claim every note in @woven.notes { note.at <= @now }
+  claim @woven == old @woven
 
   skipped = max(0, (@woven.notes.last()?.at else @now) - @now)
   @now += skipped
@@ -125,9 +126,9 @@ pub fn Duet.strike(edit self, bar: Bar) -> ignorable Int {
   claim @woven.has(result, Strike { at: old @now, bar, player: :you }) and @now == old @now
   claim @woven.notes.size == old @woven.notes.size + 1
 
-  // A note that has sounded never moves to another stripe.
+  // A note that's waiting may move to another stripe, but one that has sounded never does.
   claim every i, note in old @woven.notes {
-    if note.at <= @now { @woven.notes[i] == note }
+    if note.at <= @now { @woven.notes[i] == note } else { @woven.has(note.id, note.strike()) }
   }
 
   @answer(@now, bar)
