@@ -203,4 +203,34 @@ await check("notes that fall due while sound is refused don't pile up", async ()
   expectLoudness(1, fourth.loudness, "the partner's fourth note");
 });
 
+// Her part is played for her, so that the whole tune comes, with a note every 120 ms from 400 ms.
+async function playBothParts(page) {
+  await page.setSpeed(500);
+  await page.click("Play my part for me");
+}
+
+// Expects this many of the tune's notes and no other sound, beginning with the pulse `first`.
+function expectEvenRun(wave, first, count, what) {
+  const due = waterhole.slice(first, first + count).map((bar, i) => ({ ms: 400 + 120 * i, bar }));
+  try {
+    const found = findNotes(wave, due);
+    for (const [i, note] of found.entries()) {
+      expectLoudness(1, note.loudness, `note ${i}`);
+      if (i > 0) expectWithin(119, 121, note.ms - found[i - 1].ms, `the gap before note ${i}`);
+    }
+  } catch (error) {
+    throw new Error(`${what}, ${error.message}`);
+  }
+}
+
+await check("the notes are on time if she starts as soon as the page has opened", async () => {
+  const wave = await record(2500, async page => {
+    await page.wait(30);
+    await playBothParts(page);
+    await page.wait(1700);
+  });
+
+  expectEvenRun(wave, 0, 12, "after 30 ms");
+});
+
 await fetch("report", { method: "POST", body: JSON.stringify(results) });

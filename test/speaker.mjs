@@ -23,10 +23,15 @@ function findChromium() {
   return found;
 }
 
+// The page's clock stands still from before it loads, so it doesn't matter how long that takes.
+const stopClock = `<head><script src="/test/stop-clock.js"></script>`;
+
 async function fileAt(path) {
   if (path === "/test/index.html") return checksPage;
+  if (path === "/test/stop-clock.js") return "performance.now = () => 0;";
   if (path.startsWith("/test/")) return readFile(join(import.meta.dirname, basename(path)));
-  return readFile(join(process.env.SITE, path));
+  const file = await readFile(join(process.env.SITE, path));
+  return path === "/index.html" ? String(file).replace("<head>", stopClock) : file;
 }
 
 const chromium = findChromium();

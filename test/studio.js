@@ -58,7 +58,7 @@ export async function record(lengthMs, play) {
   const main = page.document.querySelector("main");
   const tape = makeTape(page, lengthMs);
   const waiting = new Map();
-  let now = Math.ceil(page.performance.now()) + 0.001;
+  let now = 0.001;
   let requests = 0;
   page.AudioContext = function () { return tape; };
   page.performance.now = () => now;
