@@ -233,4 +233,24 @@ await check("the notes are on time if she starts as soon as the page has opened"
   expectEvenRun(wave, 0, 12, "after 30 ms");
 });
 
+await check("however far the clocks part in a silence, the next notes are on time", async () => {
+  for (const ms of [-39, -20, 0, 10, 20, 39, 41, 500]) {
+    const wave = await record(7000, async page => {
+      await page.wait(Math.abs(ms));
+      await playBothParts(page);
+      await page.wait(1720);
+      await page.click("Pause");
+      await page.wait(1000);
+      page.gainOnAudio(ms);
+      await page.wait(1500);
+      await page.click("Play");
+      await page.wait(1440);
+    });
+
+    // The tune's second half follows its first by 1440 ms, and the pause.
+    expectEvenRun(part(wave, 0, 3940), 0, 12, `${Math.abs(ms)} ms after opening`);
+    expectEvenRun(part(wave, 3940, 7000), 12, 12, `after drifting by ${ms} ms in a pause`);
+  }
+});
+
 await fetch("report", { method: "POST", body: JSON.stringify(results) });

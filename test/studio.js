@@ -85,6 +85,9 @@ export async function record(lengthMs, play) {
       await nextTurn();
     },
 
+    // Puts the page's clock ahead of the audio clock, as when two clocks drift apart.
+    gainOnAudio(ms) { now += ms; },
+
     async wait(ms) {
       for (let left = ms; left > 0; left -= frameMs) {
         const step = Math.min(left, frameMs);
