@@ -19,6 +19,9 @@ const gain_glide_seconds = 0.01
 const limiter_opening_seconds = 0.03
 const most_drift_seconds = 0.04
 
+// While the partner plays, timed notes are never this far apart.
+const silence_ms = 1500
+
 // This is more notes than can be ringing at once.
 const voices_kept = 64
 
@@ -32,8 +35,9 @@ type Rig {
   // Each is made when its bar is first struck, since making them all would delay her first note.
   recordings: Map<Int, AudioBuffer> = Map(),
   voices: List<Voice> = [],
-  // How far the audio clock is ahead of the page's, in seconds.
+  // How far the audio clock is ahead of the page's, in seconds, and when they were last compared.
   clock_offset: F64 = 0.0,
+  compared_at: Int? = none,
 }
 
 var rig: Rig? = none
@@ -111,10 +115,15 @@ fn Rig.strike(edit self, id: Int, bar: Bar, at: Int, gain: F64) {
 }
 
 // The audio clock moves in jumps, which would make the rhythm uneven. So this follows the page's
-// clock, and only leans toward the audio clock, unless the two are far apart.
+// clock, and only leans toward the audio clock, unless the two are far apart or there's no rhythm
+// to disturb.
 fn Rig.steady_time(edit self) -> F64 {
-  page_time = F64(clock_ms()) / 1000.0
+  now = clock_ms()
+  page_time = F64(now) / 1000.0
   drift = @context.current_time - page_time - @clock_offset
-  @clock_offset += if drift.abs() > most_drift_seconds { drift } else { drift / 20.0 }
+  is_in_rhythm = @compared_at is some(then) and now - then < silence_ms
+  is_leaning = is_in_rhythm and drift.abs() <= most_drift_seconds
+  @clock_offset += if is_leaning { drift / 20.0 } else { drift }
+  @compared_at = now
   max(0.0, page_time + @clock_offset)
 }
