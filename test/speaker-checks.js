@@ -253,4 +253,15 @@ await check("however far the clocks part in a silence, the next notes are on tim
   }
 });
 
+await check("the rhythm is even if the page is held up now and then", async () => {
+  let readings = 0;
+  const wave = await record(4000, async page => {
+    await playBothParts(page);
+    page.holdUp(() => ++readings % 7 === 0 ? 6 : 0);
+    await page.wait(3160);
+  });
+
+  expectEvenRun(wave, 0, 24, "with hiccups");
+});
+
 await fetch("report", { method: "POST", body: JSON.stringify(results) });

@@ -5,6 +5,9 @@ export const samplesPerMs = 48;
 
 const frameMs = 16;
 
+// The most that a busy page's own code is held up in one frame.
+const longestHiccupMs = 6;
+
 // A sound card takes samples a block at a time, so the audio clock moves in jumps.
 const blockSamples = 512;
 
@@ -60,8 +63,13 @@ export async function record(lengthMs, play) {
   const waiting = new Map();
   let now = 0.001;
   let requests = 0;
+  let heldUpMs = 0;
+  let nextHiccupMs = () => 0;
   page.AudioContext = function () { return tape; };
-  page.performance.now = () => now;
+  page.performance.now = () => {
+    heldUpMs = Math.min(heldUpMs + nextHiccupMs(), longestHiccupMs);
+    return now + heldUpMs;
+  };
   page.requestAnimationFrame = callback => {
     waiting.set(++requests, callback);
     return requests;
@@ -88,10 +96,14 @@ export async function record(lengthMs, play) {
     // Puts the page's clock ahead of the audio clock, as when two clocks drift apart.
     gainOnAudio(ms) { now += ms; },
 
+    // Each time that the page reads its clock, it has been held up for as long as `hiccupMs` says.
+    holdUp(hiccupMs) { nextHiccupMs = hiccupMs; },
+
     async wait(ms) {
       for (let left = ms; left > 0; left -= frameMs) {
         const step = Math.min(left, frameMs);
         now += step;
+        heldUpMs = Math.max(0, heldUpMs - step);
         await tape.roll(step);
         const due = [...waiting.values()];
         waiting.clear();
