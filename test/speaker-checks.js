@@ -264,4 +264,18 @@ await check("the rhythm is even if the page is held up now and then", async () =
   expectEvenRun(wave, 0, 24, "with hiccups");
 });
 
+await check("the rhythm is even wherever the page is held up", async () => {
+  for (let seed = 1; seed <= 6; seed++) {
+    let state = seed;
+    const random = () => (state = state * 48271 % 2147483647) / 2147483647;
+    const wave = await record(4000, async page => {
+      await playBothParts(page);
+      page.holdUp(() => random() < seed / 6 ? 12 * random() / seed : 0);
+      await page.wait(3160);
+    });
+
+    expectEvenRun(wave, 0, 24, `with seed ${seed}`);
+  }
+});
+
 await fetch("report", { method: "POST", body: JSON.stringify(results) });
