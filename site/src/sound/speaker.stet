@@ -100,30 +100,29 @@ fn recording(bar: Bar) -> AudioBuffer {
 
 fn Rig.strike(edit self, id: Int, bar: Bar, at: Int, gain: F64) {
   if not @recordings.has(bar) { @recordings[bar] = recording(bar) }
-  delay_ms = max(0, at - clock_ms())
+  is_timed = at > clock_ms()
 
   // While the audio is stopped, timed notes would pile up and then all sound together.
-  if delay_ms > 0 and @context.state != :running { return }
+  if is_timed and @context.state != :running { return }
 
   source = AudioBufferSourceNode(@context, buffer: @recordings.get(bar))
   volume = GainNode(@context, gain: gain)
   source.connect(volume)
   volume.connect(@output)
-  source.start(if delay_ms == 0 { @open_at } else { @steady_time() + F64(delay_ms) / 1000.0 })
+  source.start(if is_timed { @audio_time(at) } else { @open_at })
   @voices.push(Voice { id, volume })
   if @voices.size > voices_kept { _ = @voices.remove(0) }
 }
 
-// The audio clock moves in jumps, which would make the rhythm uneven. So this follows the page's
-// clock, and only leans toward the audio clock, unless the two are far apart or there's no rhythm
-// to disturb.
-fn Rig.steady_time(edit self) -> F64 {
+// What the audio clock will read when the page's reaches `at`. The audio clock moves in jumps,
+// which would make the rhythm uneven. So this follows the page's clock, and only leans toward the
+// audio clock, unless the two are far apart or there's no rhythm to disturb.
+fn Rig.audio_time(edit self, at: Int) -> F64 {
   now = clock_ms()
-  page_time = F64(now) / 1000.0
-  drift = @context.current_time - page_time - @clock_offset
+  drift = @context.current_time - F64(now) / 1000.0 - @clock_offset
   is_in_rhythm = @compared_at is some(then) and now - then < silence_ms
   is_leaning = is_in_rhythm and drift.abs() <= most_drift_seconds
   @clock_offset += if is_leaning { drift / 20.0 } else { drift }
   @compared_at = now
-  max(0.0, page_time + @clock_offset)
+  max(0.0, F64(at) / 1000.0 + @clock_offset)
 }
