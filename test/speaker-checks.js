@@ -278,4 +278,26 @@ await check("the rhythm is even wherever the page is held up", async () => {
   }
 });
 
+// Lets the sound back, and strikes the top bar to wake it.
+async function wakeWithTopBar(page) {
+  page.allowSound(true);
+  await strikeAlone(page, 9);
+  await page.wait(800);
+}
+
+await check("her taps while sound is refused don't pile up", async () => {
+  const wave = await record(2000, async page => {
+    page.allowSound(false);
+    for (const bar of [0, 2, 4, 6]) {
+      await strikeAlone(page, bar);
+      await page.wait(400);
+    }
+
+    await wakeWithTopBar(page);
+  });
+
+  const [top] = findNotes(wave, [{ ms: 30, bar: 9 }]);
+  expectLoudness(1, top.loudness, "the tap that was allowed");
+});
+
 await fetch("report", { method: "POST", body: JSON.stringify(results) });
