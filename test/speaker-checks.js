@@ -23,6 +23,15 @@ async function check(title, body) {
   results.push({ title, failure: await body().then(() => null, error => String(error)) });
 }
 
+// Says which of a check's cases has failed.
+function about(what, body) {
+  try {
+    return body();
+  } catch (error) {
+    throw new Error(`${what}, ${error.message}`);
+  }
+}
+
 function expectWithin(low, high, value, what) {
   if (low <= value && value <= high) return;
   throw new Error(`${what} is ${value}, and should be from ${low} to ${high}`);
@@ -212,15 +221,13 @@ async function playBothParts(page) {
 // Expects this many of the tune's notes and no other sound, beginning with the pulse `first`.
 function expectEvenRun(wave, first, count, what) {
   const due = waterhole.slice(first, first + count).map((bar, i) => ({ ms: 400 + 120 * i, bar }));
-  try {
+  about(what, () => {
     const found = findNotes(wave, due);
     for (const [i, note] of found.entries()) {
       expectLoudness(1, note.loudness, `note ${i}`);
       if (i > 0) expectWithin(119, 121, note.ms - found[i - 1].ms, `the gap before note ${i}`);
     }
-  } catch (error) {
-    throw new Error(`${what}, ${error.message}`);
-  }
+  });
 }
 
 await check("the notes are on time if she starts as soon as the page has opened", async () => {
@@ -298,6 +305,51 @@ await check("her taps while sound is refused don't pile up", async () => {
 
   const [top] = findNotes(wave, [{ ms: 30, bar: 9 }]);
   expectLoudness(1, top.loudness, "the tap that was allowed");
+});
+
+const waysToPlay = {
+  "a tap": page => page.click("Bar 1"),
+  "a chord": async page => { for (const bar of [2, 4, 6]) await page.click(`Bar ${bar}`); },
+  "the pad": page => page.click("Your next note"),
+  "both parts": playBothParts,
+};
+
+await check("nothing that's played while sound is refused is heard long afterward", async () => {
+  for (const [way, play] of Object.entries(waysToPlay)) {
+    for (const soundedMs of [0, 800]) {
+      for (const refusedMs of [250, 3000]) {
+        const wave = await record(2000, async page => {
+          await page.click("Play");
+          await page.click("Pause");
+          await page.wait(soundedMs);
+          page.allowSound(false);
+          await play(page);
+          await page.wait(refusedMs);
+          await page.click("Pause");
+          await page.wait(100);
+          await wakeWithTopBar(page);
+        });
+
+        const what = `${way}, refused for ${refusedMs} ms after ${soundedMs} ms`;
+        const [top] = about(what, () => findNotes(wave, [{ ms: Math.max(soundedMs, 30), bar: 9 }]));
+        expectLoudness(1, top.loudness, `the tap after ${what}`);
+      }
+    }
+  }
+});
+
+await check("a tap is heard if sound is allowed just after it, as when a finger lifts", async () => {
+  const wave = await record(2000, async page => {
+    page.allowSound(false);
+    await strikeAlone(page, 0);
+    await page.wait(150);
+    page.allowSound(true);
+    await page.click("Play");
+    await page.click("Pause");
+    await page.wait(800);
+  });
+
+  expectLoudness(1, findNotes(wave, [{ ms: 30, bar: 0 }])[0].loudness, "her first note");
 });
 
 await fetch("report", { method: "POST", body: JSON.stringify(results) });

@@ -14,14 +14,19 @@ const blockSamples = 512;
 // Stands in for an AudioContext. Like a phone's, it stands still until the page resumes it.
 function makeTape(page, lengthMs) {
   return new (class extends page.OfflineAudioContext {
-    isAllowed = true;
+    #isAllowed = true;
     #isRunning = false;
     #ms = 0;
     #rendering = null;
 
     get state() { return this.#isRunning ? "running" : "suspended"; }
 
-    async resume() { this.#isRunning ||= this.isAllowed; }
+    async resume() { this.#isRunning ||= this.#isAllowed; }
+
+    allow(isAllowed) {
+      this.#isAllowed = isAllowed;
+      this.#isRunning &&= isAllowed;
+    }
 
     async roll(ms) {
       if (!this.#isRunning) return;
@@ -77,7 +82,8 @@ export async function record(lengthMs, play) {
   page.cancelAnimationFrame = id => waiting.delete(id);
 
   await play({
-    allowSound(isAllowed) { tape.isAllowed = isAllowed; },
+    // Refusing it also stops sound that's running, as a phone call would.
+    allowSound(isAllowed) { tape.allow(isAllowed); },
 
     async click(label) {
       [...main.querySelectorAll("button")]
