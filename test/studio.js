@@ -75,11 +75,12 @@ export async function record(lengthMs, play) {
     heldUpMs = Math.min(heldUpMs + nextHiccupMs(), longestHiccupMs);
     return now + heldUpMs;
   };
-  page.requestAnimationFrame = callback => {
-    waiting.set(++requests, callback);
+  page.setTimeout = (callback, ms = 0) => {
+    waiting.set(++requests, { callback, at: now + ms });
     return requests;
   };
-  page.cancelAnimationFrame = id => waiting.delete(id);
+  page.requestAnimationFrame = callback => page.setTimeout(callback);
+  page.clearTimeout = page.cancelAnimationFrame = id => waiting.delete(id);
 
   await play({
     // Refusing it also stops sound that's running, as a phone call would.
@@ -111,9 +112,10 @@ export async function record(lengthMs, play) {
         now += step;
         heldUpMs = Math.max(0, heldUpMs - step);
         await tape.roll(step);
-        const due = [...waiting.values()];
-        waiting.clear();
-        for (const callback of due) callback(now);
+        for (const [id, { callback, at }] of [...waiting]) {
+          if (at <= now && waiting.delete(id)) callback(now);
+        }
+
         await nextTurn();
       }
     },

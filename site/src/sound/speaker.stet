@@ -22,6 +22,9 @@ const most_drift_seconds = 0.04
 // While the partner plays, timed notes are never this far apart.
 const silence_ms = 1500
 
+// A tap waits this long for the sound to start, which on a phone is when her finger lifts.
+const longest_wait = 200ms
+
 // This is more notes than can be ringing at once.
 const voices_kept = 64
 
@@ -102,16 +105,25 @@ fn Rig.strike(edit self, id: Int, bar: Bar, at: Int, gain: F64) {
   if not @recordings.has(bar) { @recordings[bar] = recording(bar) }
   is_timed = at > clock_ms()
 
-  // While the audio is stopped, timed notes would pile up and then all sound together.
-  if is_timed and @context.state != :running { return }
+  // While the audio is stopped, notes would pile up and then all sound together.
+  is_stopped = @context.state != :running
+  if is_timed and is_stopped { return }
 
   source = AudioBufferSourceNode(@context, buffer: @recordings.get(bar))
   volume = GainNode(@context, gain: gain)
   source.connect(volume)
   volume.connect(@output)
   source.start(if is_timed { @audio_time(at) } else { @open_at })
+  if is_stopped { drop_unless_started(source, @context) }
   @voices.push(Voice { id, volume })
   if @voices.size > voices_kept { _ = @voices.remove(0) }
+}
+
+action drop_unless_started(source: AudioBufferSourceNode, context: AudioContext) {
+  overlap if running
+
+  await sleep(longest_wait)
+  if context.state != :running { source.stop() }
 }
 
 // What the audio clock will read when the page's reaches `at`. The audio clock moves in jumps,
