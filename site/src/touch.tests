@@ -26,3 +26,66 @@ test "a second finger brings a stripe forward while the first holds the pad" {
   expect latest_gains(8).all(((bar, gain)) => gain == (if bar > 4 { 1.0 } else { 0.09 }))
   expect tab.count(css(".pad.down")) == 1
 }
+
+type OtherHand = idle | holding_the_pad | striking_a_bar
+
+fn touch(tab: BrowserTab, target: Str, other_hand: OtherHand) {
+  if other_hand == :holding_the_pad { tab.finger_down("Your next note", 30.0, 30.0, finger: 2) }
+  tab.finger_down(target, 12.0, 12.0)
+  if other_hand == :striking_a_bar {
+    tab.finger_down("Bar 9", 12.0, 30.0, finger: 2)
+    tab.finger_up(finger: 2)
+  }
+
+  tab.finger_up()
+  if other_hand == :holding_the_pad { tab.finger_up(finger: 2) }
+}
+
+fn is_on(tab: BrowserTab, target: Str) -> Bool {
+  (tab.attribute(target, "aria-pressed") else tab.attribute(target, "aria-checked") else "")
+    == "true"
+}
+
+const toggles: List<Text> = [
+  "High phantom", "Low phantom", "Partner", "You", "Speed up as I play", "Play my part for me",
+  "Tall grass", "Gallop", "Three foals", "Waterhole",
+]
+
+test "each button around the instrument takes a touch just once, whatever her other hand does" {
+  set_time_limit(120s)
+  other_hand = each(OtherHand.idle, :holding_the_pad, :striking_a_bar)
+  tab = open_phone()
+  tab.resize(700, 1000)
+  tab.click("Play my part for me")
+  wait(2s)
+
+  // The other two are Pause and Invent a tune.
+  expect tab.count(css(":is(.tunes, .chooser, .transport) button")) == toggles.size + 2
+  for target in toggles {
+    was_on = is_on(tab, target)
+    touch(tab, target, other_hand)
+    expect (target, is_on(tab, target)) == (target, not was_on)
+  }
+
+  touch(tab, "Invent a tune", other_hand)
+  expect is_on(tab, "Invention 1")
+  touch(tab, "Pause", other_hand)
+  expect tab.is_visible("Play")
+
+  // A touch leaves nothing behind that would swallow the next press.
+  tab.press_in("Partner", "enter")
+  expect is_on(tab, "Partner")
+  tab.click("You")
+  expect is_on(tab, "You")
+}
+
+test "a finger that slides off a button, or scrolls from it, doesn't press it" {
+  set_time_limit(120s)
+  tab = open_phone()
+  tab.resize(390, 700)
+  if each(true, false) { tab.finger_down("Bar 9", 12.0, 30.0, finger: 2) }
+  tab.finger_down("You", 12.0, 12.0)
+  tab.finger_move("You", 12.0, -150.0)
+  tab.finger_up()
+  expect not is_on(tab, "You")
+}
