@@ -5,6 +5,7 @@ import ../rules/mix { Highlight }
 import ../rules/stripes { Kind, Stripe }
 import ../session
 import ../spotlight
+import ./button { Button }
 
 pub view Chooser() {
   <section class="chooser" aria-labelledby="chooser-title">
@@ -54,9 +55,9 @@ view Choice(stripe: Stripe, place: Int) {
 }
 
 view Toggle(choice: Highlight, children: view(), ...button) {
-  <button ... aria-pressed={spotlight.highlight == choice} on.click={spotlight.toggle(choice)}>
+  <Button ... aria-pressed={spotlight.highlight == choice} on.press={spotlight.toggle(choice)}>
     children()
-  </button>
+  </Button>
 }
 
 fn register(place: Int, count: Int) -> Str {

@@ -4,18 +4,19 @@ import ../library
 import ../rules/notes { Bar, Player, bar_count }
 import ../rules/tunes { Pulse, Tune }
 import ../session
+import ./button { Button }
 import ./transport { Switch }
 
 pub view TunePicker() {
   <div class="tunes" role="group" aria-label="Tune">
     for index, entry in library.entries key index {
-      <button class="small" aria-pressed={index == library.chosen} on.click={library.choose(index)}>
+      <Button class="small" aria-pressed={index == library.chosen} on.press={library.choose(index)}>
         {entry.title}
-      </button>
+      </Button>
     }
-    <button class="small" on.click={library.invent()}>
+    <Button class="small" on.press={library.invent()}>
       <Icon name={icons.dices}/>"Invent a tune"
-    </button>
+    </Button>
   </div>
 }
 

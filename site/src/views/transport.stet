@@ -2,16 +2,17 @@
 import icons { Icon }
 import ../rules/duet
 import ../session
+import ./button { Button }
 
 pub view Transport() {
   <div class="transport">
-    <button class="primary" on.click={session.toggle_playing()}>
+    <Button class="primary" on.press={session.toggle_playing()}>
       if session.is_playing {
         <Icon name={icons.pause}/>"Pause"
       } else {
         <Icon name={icons.play}/>"Play"
       }
-    </button>
+    </Button>
     <div class="speed">
       <input
         type="range"
@@ -39,8 +40,8 @@ pub view Transport() {
 
 // This isn't a checkbox, since that needs the space bar, which belongs to the instrument.
 pub view Switch(label: Str, is_on: Bool, on.flip) {
-  <button class="ghost switch" role="switch" aria-checked={is_on} on.click={on.flip()}>
+  <Button class="ghost switch" role="switch" aria-checked={is_on} on.press={on.flip()}>
     <span class="track"></span>
     {label}
-  </button>
+  </Button>
 }
