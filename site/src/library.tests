@@ -1,6 +1,8 @@
-import test_tabs { open_tab }
+import test_tabs { BrowserTab, css, open_tab }
 import ./listening { FakeSpeaker }
 import ./reading { score }
+import ./rules/notes { Bar }
+import ./rules/tunes { Preset }
 import ./sound/speaker { Speaker }
 
 with test_tabs, Speaker = FakeSpeaker {}
@@ -10,4 +12,51 @@ test "a tune that she has changed is still there after a reload" {
   tab.type("Your note 2", "5")
   tab.reload()
   expect score(tab) == "711522918700711822716600"
+}
+
+type Move = keep_tune | choose(Preset) | invent | open_link(Preset) | reload
+data Turn { is_in_second_tab: Bool, move: Move, then_set_bar: Bar? }
+type Turns = List<Turn> where it.size <= 5
+
+// Each tune on offer that differs from how it came.
+fn changed_tunes(tab: BrowserTab) -> List<Text> {
+  var found = List<Text>()
+  for place in 1..=tab.count(css(".tunes [aria-pressed]")) {
+    tab.press_in(css(".tunes button:nth-of-type({place})"), "enter")
+    if tab.is_enabled("Restore the tune") { found.push(score(tab)) }
+  }
+
+  found.sorted()
+}
+
+test "whatever she does in two tabs, a later visit has just the tunes that she changed" (
+  turns: Turns,
+) {
+  set_time_limit(120s)
+  tabs = [open_tab("/"), open_tab("/")]
+  var made = List<Text>()
+  for i, turn in turns {
+    tab = tabs[if turn.is_in_second_tab { 1 } else { 0 }]
+    match turn.move {
+      :keep_tune => {}
+      :choose(preset) => tab.click(preset.title)
+      :invent => tab.click("Invent a tune")
+      :open_link(preset) => tab.visit("/?tune={preset.digits}")
+      :reload => tab.reload()
+    }
+
+    // Each turn moves another note, so no change undoes an earlier one.
+    bar = turn.then_set_bar else continue
+    before = score(tab)
+    was_changed = tab.is_enabled("Restore the tune")
+    tab.type("Your note {i + 1}", "{bar}")
+    if score(tab) == before { continue }
+    if was_changed {
+      _ = made.remove(made.find(before) else panic("it was changed before"))
+    }
+
+    made.push(score(tab))
+  }
+
+  expect changed_tunes(open_tab("/")) == made.sorted()
 }
