@@ -1,48 +1,72 @@
-// The tunes to choose from. Each keeps her changes while she tries the others.
+// The tunes to choose from. This browser keeps each one that she has changed.
 import browser
+import json { Json }
 import router
+import storage
 import widgets/toasts
 import ./rules/invention
 import ./rules/notes { Bar }
 import ./rules/tunes { Preset, Pulse, Tune }
 
-pub data Entry { title: Text, original: Tune, tune: Tune }
+pub data Entry is Json { title: Text, original: Tune }
 
-pub var entries = Preset.all.map(preset => entry(preset.title, preset.tune()))
+// Her version of each tune that she has changed.
+data Drafts is Json { tunes: Map<Entry, Tune> = Map() }
+
+live drafts = storage.slot("drafts", Drafts {})
+
+pub var entries = presets_and(@drafts.value.tunes.keys())
 pub var chosen = 0
-var inventions = 0
+var has_invented = false
 
-pub live tune = @entries[@chosen].tune
-pub live is_changed = @tune != @entries[@chosen].original
+live entry = @entries[@chosen]
+pub live tune = @drafts.value.tunes.get(@entry) else @entry.original
+pub live is_changed = @tune != @entry.original
 
-fn entry(title: Str, original: Tune) -> Entry { Entry { title, original, tune: original } }
+fn presets_and(kept: [Entry]) -> List<Entry> {
+  presets = Preset.all.map(preset => Entry { title: preset.title, original: preset.tune() })
+  presets + kept.filter(other => not presets.has(other))
+}
 
 pub fn choose(index: Int) { @chosen = index }
 
-pub fn set_bar(pulse: Pulse, bar: Bar) { @entries[@chosen].tune.set_bar(pulse, bar) }
+pub fn set_bar(pulse: Pulse, bar: Bar) {
+  if @tune.bars[pulse] == bar { return }
+  edited = @entry
+  @drafts.change(it => {
+    it.tunes.get_or_insert(edited, edited.original).set_bar(pulse, bar)
+    it.tunes.retain((other, draft) => draft != other.original)
+  })
+}
 
-pub fn restore() { @entries[@chosen].tune = @entries[@chosen].original }
+pub fn restore() {
+  restored = @entry
+  @drafts.change(it => it.tunes.retain((other, _) => other != restored))
+}
 
 // A new invention takes the place of the last one, unless she has made that one her own.
 pub fn invent() {
   invented = invention.invent(Random.below(1_000_000_000)) else return
-  if @inventions > 0 and @entries.last() is some(last) and last.tune == last.original {
+  title = "Invention {1 + (@entries.filter_map(invention_number).max() else 0)}"
+  if @has_invented and @entries.last() is some(last) and not @drafts.value.tunes.has(last) {
     _ = @entries.pop()
   }
 
-  @inventions += 1
-  add("Invention {@inventions}", invented)
+  @has_invented = true
+  add(Entry { title, original: invented })
 }
 
-fn add(title: Str, added: Tune) {
-  @entries.push(entry(title, added))
-  @chosen = @entries.size - 1
+fn invention_number(of: Entry) -> Int? { (try of.title.strip_prefix("Invention ")).to_int() }
+
+fn add(added: Entry) {
+  if not @entries.has(added) { @entries.push(added) }
+  @chosen = @entries.find(added) else panic("it was just added")
 }
 
 task open_shared_tune {
   digits = router.query("tune") else return
   if Tune.parse(digits) is some(shared) {
-    add("Shared tune", shared)
+    add(Entry { title: "Shared tune", original: shared })
   } else {
     toasts.show("The tune in that link couldn't be read, so here is one of ours.", kind: :warning)
   }

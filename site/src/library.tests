@@ -18,12 +18,17 @@ type Move = keep_tune | choose(Preset) | invent | open_link(Preset) | reload
 data Turn { is_in_second_tab: Bool, move: Move, then_set_bar: Bar? }
 type Turns = List<Turn> where it.size <= 5
 
+// These are much quicker than finding the controls by their labels.
+fn her_part(tab: BrowserTab) -> Text { tab.attribute(css("polyline.you"), "points") else "" }
+
+fn is_changed_in(tab: BrowserTab) -> Bool { tab.is_enabled(css(".parts .end")) }
+
 // Each tune on offer that differs from how it came.
 fn changed_tunes(tab: BrowserTab) -> List<Text> {
   var found = List<Text>()
   for place in 1..=tab.count(css(".tunes [aria-pressed]")) {
     tab.press_in(css(".tunes button:nth-of-type({place})"), "enter")
-    if tab.is_enabled("Restore the tune") { found.push(score(tab)) }
+    if is_changed_in(tab) { found.push(her_part(tab)) }
   }
 
   found.sorted()
@@ -47,16 +52,50 @@ test "whatever she does in two tabs, a later visit has just the tunes that she c
 
     // Each turn moves another note, so no change undoes an earlier one.
     bar = turn.then_set_bar else continue
-    before = score(tab)
-    was_changed = tab.is_enabled("Restore the tune")
+    before = her_part(tab)
+    was_changed = is_changed_in(tab)
     tab.type("Your note {i + 1}", "{bar}")
-    if score(tab) == before { continue }
+    if her_part(tab) == before { continue }
     if was_changed {
       _ = made.remove(made.find(before) else panic("it was changed before"))
     }
 
-    made.push(score(tab))
+    made.push(her_part(tab))
   }
 
   expect changed_tunes(open_tab("/")) == made.sorted()
+}
+
+test "a changed link or invention comes back once, and new inventions are numbered after it" {
+  tab = open_tab("/?tune=911822918700711822716600")
+  tab.type("Your note 1", "4")
+  tab.click("Invent a tune")
+  tab.click("Invent a tune")
+  tab.type("Your note 1", "4")
+  tab.reload()
+  expect score(tab) == "941822918700711822716600"
+  tab.click("Invent a tune")
+  expect tab.texts(css(".tunes [aria-pressed]"))[4..]
+    == ["Shared tune", "Invention 2", "Invention 3"]
+}
+
+test "she can change a tune even if the browser can't save it, and she's told" {
+  tab = open_tab("/")
+  tab.set_storage_full(true)
+  tab.type("Your note 1", "4")
+  tab.type("Your note 2", "5")
+  expect score(tab) == "741522918700711822716600"
+  expect tab.has_text(css("[role=alert]"), "couldn't be saved")
+}
+
+test "the page has its own tunes if what was saved can't be read" {
+  tab = open_tab("/")
+  tab.store(
+    :local,
+    "drafts",
+    each("nonsense", `{"tunes":[[{"title":"","original":{"bars":[]}},{}]]}`),
+  )
+  tab.reload()
+  tab.type("Your note 2", "5")
+  expect score(tab) == "711522918700711822716600"
 }

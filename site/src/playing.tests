@@ -28,8 +28,8 @@ pub type Action =
 pub data Step { action: Action, then_wait_ms: u8 }
 
 // Three stripes form at once, so that even a short session has some to get wrong.
-pub fn open_session() -> BrowserTab {
-  tab = open_tab("/")
+pub fn open_session(browser: Str = "tab") -> BrowserTab {
+  tab = open_tab("/", browser: browser)
   tab.set_frame_rate(frame_rate)
   tab.click("Three foals")
   tab.type("Speed", "500")

@@ -120,7 +120,9 @@ fn choose(tab: BrowserTab, choice: Choice) {
 fn play_through(script: Script, is_highlighting: Bool) -> Outcome {
   began = Clock.now()
   earlier = Speaker.strike.calls.size
-  tab = open_session()
+
+  // Each run has its own browser, since a browser keeps the bars that she writes.
+  tab = open_session(browser: if is_highlighting { "second" } else { "first" })
   wait(1s)
   for (choice, step) in script {
     if is_highlighting { choose(tab, choice) }

@@ -1,4 +1,5 @@
 // The pairs of parts to play. They're all invented for this page, and none is a traditional piece.
+import json { Json }
 import ./notes { Bar }
 
 pub const beats = 12
@@ -12,6 +13,7 @@ pub type Pulse = Int where 0 <= it < pulses
 pub fn offbeat_of(beat: Int) -> Pulse { 2 * beat.floor_mod(beats) + 1 }
 
 pub type Tune { pub readonly bars: List<Bar> } where bars.size == pulses
+pub Tune is Json
 
 // A tune is written as one digit for each pulse, which is the bar to strike.
 pub fn Tune.parse(text: Str) -> Tune? {
