@@ -99,3 +99,11 @@ test "the page has its own tunes if what was saved can't be read" {
   tab.type("Your note 2", "5")
   expect score(tab) == "711522918700711822716600"
 }
+
+test "a slip onto Restore can be undone" {
+  tab = open_tab("/")
+  tab.type("Your note 2", "5")
+  tab.click("Restore the tune")
+  tab.click("Undo")
+  expect score(tab) == "711522918700711822716600"
+}
