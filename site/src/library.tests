@@ -107,3 +107,28 @@ test "a slip onto Restore can be undone" {
   tab.click("Undo")
   expect score(tab) == "711522918700711822716600"
 }
+
+type Meanwhile = nothing | another_tune | a_change_here | a_change_elsewhere | inventions
+
+test "Undo brings back just the tune that was restored, and never costs a later change" {
+  tab = open_tab("/")
+  title = each("Waterhole", "Invention 1")
+  if title != "Waterhole" { tab.click("Invent a tune") }
+  tab.type("Your note 2", "5")
+  hers = her_part(tab)
+  tab.click("Restore the tune")
+  expect her_part(tab) != hers
+
+  meanwhile = each(Meanwhile.all)
+  if meanwhile is :another_tune | :a_change_elsewhere { tab.click("Gallop") }
+  if meanwhile is :a_change_here | :a_change_elsewhere { tab.type("Your note 3", "4") }
+  if meanwhile == :inventions { tab.click("Invent a tune") }
+  later = if is_changed_in(tab) { [her_part(tab)] } else { List<Text>() }
+  if meanwhile == :a_change_here {
+    expect not tab.is_visible("Undo") and changed_tunes(tab) == later
+  } else {
+    tab.click("Undo")
+    expect her_part(tab) == hers and tab.attribute(title, "aria-pressed") == "true"
+    expect changed_tunes(tab) == (later + [hers]).sorted()
+  }
+}
