@@ -18,6 +18,7 @@ live drafts = storage.slot("drafts", Drafts {})
 pub var entries = presets_and(@drafts.value.tunes.keys())
 pub var chosen = 0
 var has_invented = false
+var discarded: (Entry, Tune)? = none
 
 live entry = @entries[@chosen]
 pub live tune = @drafts.value.tunes.get(@entry) else @entry.original
@@ -41,7 +42,22 @@ pub fn set_bar(pulse: Pulse, bar: Bar) {
 
 pub fn restore() {
   restored = @entry
+  @discarded = (restored, @tune)
   @drafts.change(it => it.tunes.retain((other, _) => other != restored))
+}
+
+// The offer is withdrawn if she changes that tune again, since it would overwrite the change.
+task offer_undo {
+  run while @discarded is some(draft) and not @drafts.value.tunes.has(draft.0)
+  restart on @discarded
+
+  (restored, hers) = copy @discarded else return
+  if await toasts.show_with_button("Restored {restored.title}.", "Undo") {
+    @drafts.change(it => it.tunes[restored] = hers)
+    show(restored)
+  }
+
+  @discarded = none
 }
 
 // A new invention takes the place of the last one, unless she has made that one her own.
@@ -53,20 +69,20 @@ pub fn invent() {
   }
 
   @has_invented = true
-  add(Entry { title, original: invented })
+  show(Entry { title, original: invented })
 }
 
 fn invention_number(of: Entry) -> Int? { (try of.title.strip_prefix("Invention ")).to_int() }
 
-fn add(added: Entry) {
-  if not @entries.has(added) { @entries.push(added) }
-  @chosen = @entries.find(added) else panic("it was just added")
+fn show(shown: Entry) {
+  if not @entries.has(shown) { @entries.push(shown) }
+  @chosen = @entries.find(shown) else panic("it was just added")
 }
 
 task open_shared_tune {
   digits = router.query("tune") else return
   if Tune.parse(digits) is some(shared) {
-    add(Entry { title: "Shared tune", original: shared })
+    show(Entry { title: "Shared tune", original: shared })
   } else {
     toasts.show("The tune in that link couldn't be read, so here is one of ours.", kind: :warning)
   }
