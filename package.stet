@@ -5,7 +5,12 @@ limits site
   may connect to self
 
   // Highlighting can't change a note, since the code that chooses and times notes can't see it.
-  only site/src/views/chooser, site/src/views/guide, site/src/views/hide may use site/src/spotlight.stet except site/src/spotlight.toggle, site/src/spotlight.strike
+  only site/src/views/chooser, site/src/views/coach, site/src/views/hide may use site/src/spotlight.stet except site/src/spotlight.toggle, site/src/spotlight.strike
   only site/src/keyboard, site/src/views/xylophone may use site/src/session.tap, site/src/session.press
+
+  // And the code that can see it may only look at the session and the tunes.
+  only site/src/keyboard, site/src/views/guide, site/src/views/parts, site/src/views/transport, site/src/views/xylophone may use site/src/session.stet except site/src/session.duet, site/src/session.stripes, site/src/session.sounding, site/src/session.is_playing, site/src/session.has_begun, site/src/session.has_sound
+  only site/src/session, site/src/views/parts may use site/src/library.stet except site/src/library.tune
+  only site/src/app may use site/src/keyboard.key_down, site/src/keyboard.key_up
 
 ui site/

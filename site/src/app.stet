@@ -5,8 +5,10 @@ import ./rules/audition
 import ./rules/duet { Duet }
 import ./session
 import ./sound/speaker { Speaker, WebSpeaker }
+import ./spotlight
 import ./views/chooser { Chooser }
-import ./views/guide { Coach, Story, Welcome }
+import ./views/coach { Coach }
+import ./views/guide { Story, Welcome }
 import ./views/hide { Hide, Preview }
 import ./views/parts { Parts, TunePicker }
 import ./views/transport { Transport }
@@ -19,6 +21,9 @@ claim never uses Duet.strike except [session.tap]
 claim never uses Duet.advance except [session.catch_up, audition.stripes_of]
 claim never uses session.perform except [session.tap, session.catch_up]
 claim never uses Speaker.strike except [session.perform]
+
+// Nor can one turn a note up or down, except as the mix says.
+claim never uses Speaker.set_gain except [spotlight.rebalance]
 
 view Page() {
   <main class="dark" on.keydown={keyboard.key_down(event)} on.keyup={keyboard.key_up(event)}>

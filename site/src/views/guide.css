@@ -15,7 +15,6 @@
 }
 
 .welcome h2 { font-size: clamp(1.1rem, 2.4vw, 1.55rem) }
-.coach { color: #f3d9a8; font-size: 1.05rem }
 
 .story {
   display: grid;
@@ -42,7 +41,4 @@ dd { margin: 0 }
   }
 
   .welcome p { font-size: 0.875rem }
-
-  /* There's room for the longest advice, so that a change of words doesn't move the instrument. */
-  .coach { min-height: 2lh; font-size: min(0.95rem, 3.7vw); line-height: 1.35 }
 }

@@ -1,8 +1,6 @@
-// The page's words: a welcome, a line of advice, and the story behind it all.
+// The page's words: a welcome, and the story behind it all.
 import icons { Icon }
-import ../rules/advice { Scene }
 import ../session
-import ../spotlight
 
 pub view Welcome() {
   <div class="welcome">
@@ -18,25 +16,6 @@ pub view Welcome() {
       <button on.click={session.demonstrate()}>"Just listen"</button>
     </div>
   </div>
-}
-
-pub view Coach() {
-  live scene = Scene {
-    sounding: session.sounding,
-    highlight: spotlight.highlight,
-    speed: session.duet.speed,
-    is_speeding_up: session.duet.is_speeding_up,
-  }
-
-  <p class="coach" role="status">
-    if session.is_playing {
-      {advice.advise(@scene).text}
-    } else if session.has_begun {
-      "Paused. Play any note, and your partner will carry on."
-    } else {
-      "A duet with a tireless xylophone partner, after the amadinda music of Uganda."
-    }
-  </p>
 }
 
 pub view Story() {

@@ -1,0 +1,23 @@
+// A line of advice on what to do next.
+import ../rules/advice { Scene }
+import ../session
+import ../spotlight
+
+pub view Coach() {
+  live scene = Scene {
+    sounding: session.sounding,
+    highlight: spotlight.highlight,
+    speed: session.duet.speed,
+    is_speeding_up: session.duet.is_speeding_up,
+  }
+
+  <p class="coach" role="status">
+    if session.is_playing {
+      {advice.advise(@scene).text}
+    } else if session.has_begun {
+      "Paused. Play any note, and your partner will carry on."
+    } else {
+      "A duet with a tireless xylophone partner, after the amadinda music of Uganda."
+    }
+  </p>
+}
