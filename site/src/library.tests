@@ -1,4 +1,4 @@
-import test_tabs { BrowserTab, css, open_tab }
+import test_tabs { BrowserTab, css, open_tab, wait }
 import ./listening { FakeSpeaker }
 import ./reading { score }
 import ./rules/notes { Bar }
@@ -131,4 +131,17 @@ test "Undo brings back just the tune that was restored, and never costs a later 
     expect her_part(tab) == hers and tab.attribute(title, "aria-pressed") == "true"
     expect changed_tunes(tab) == (later + [hers]).sorted()
   }
+}
+
+test "the bars that she writes by playing are kept, even if she leaves at once" {
+  tab = open_tab("/")
+  tab.click("Write the bars I strike into my part")
+  tab.click("Play")
+  wait(800ms)
+  tab.press("h")
+  tab.press("g")
+  wait(800ms)
+  tab.press("f")
+  tab.hide()
+  expect score(open_tab("/")) == "741322918700711822716600"
 }

@@ -2,8 +2,9 @@
 import ./library
 import ./rules/duet as duets { Duet, Hold }
 import ./rules/hands as fingers { Finger, Hands }
+import ./rules/notes { Bar }
 import ./rules/stripes as striping
-import ./rules/tunes { Tune }
+import ./rules/tunes { Pulse, Tune }
 import ./sound/speaker { Speaker }
 import ./spotlight
 
@@ -19,6 +20,9 @@ pub var has_sound = true
 
 // What the speaker's clock reads at the duet's `now`. A pause can put this slightly in the future.
 var updated_at = 0
+
+// The bars that she has just struck, which are to go into her part.
+var unwritten = List<(Pulse, Bar)>()
 
 // The duet changes in every frame, so this keeps the stripes from being gathered as often.
 live woven = @duet.woven
@@ -135,8 +139,15 @@ fn perform(id: Int) {
   at = @updated_at + note.at - @duet.now
   spotlight.strike(note, at)
   if @is_writing and note.player == :you {
-    library.set_bar(tunes.offbeat_of(@duet.beat.number), note.bar)
+    @unwritten.push((tunes.offbeat_of(@duet.beat.number), note.bar))
   }
+}
+
+// Saving can run other code, so it waits until the playing of the note is over.
+task write_down {
+  run while not @unwritten.is_empty()
+
+  for (pulse, bar) in replace(edit @unwritten, []) { library.set_bar(pulse, bar) }
 }
 
 task keep_time {
