@@ -16,24 +16,29 @@ data Drafts is Json { tunes: Map<Entry, Tune> = Map() }
 live drafts = storage.slot("drafts", Drafts {})
 
 pub var entries = presets_and(@drafts.value.tunes.keys())
-pub var chosen = 0
+pub var chosen = entry_of(:waterhole)
 var has_invented = false
 var discarded: (Entry, Tune)? = none
 
-live entry = @entries[@chosen]
-pub live tune = @drafts.value.tunes.get(@entry) else @entry.original
-pub live is_changed = @tune != @entry.original
+pub live tune = @drafts.value.tunes.get(@chosen) else @chosen.original
+pub live is_changed = @tune != @chosen.original
+
+fn entry_of(preset: Preset) -> Entry { Entry { title: preset.title, original: preset.tune() } }
 
 fn presets_and(kept: [Entry]) -> List<Entry> {
-  presets = Preset.all.map(preset => Entry { title: preset.title, original: preset.tune() })
+  presets = Preset.all.map(entry_of)
   presets + kept.filter(other => not presets.has(other))
 }
 
-pub fn choose(index: Int) { @chosen = index }
+// A tune that isn't on offer yet is added.
+pub fn choose(entry: Entry) {
+  if not @entries.has(entry) { @entries.push(entry) }
+  @chosen = entry
+}
 
 pub fn set_bar(pulse: Pulse, bar: Bar) {
   if @tune.bars[pulse] == bar { return }
-  edited = @entry
+  edited = @chosen
   @drafts.change(it => {
     it.tunes.get_or_insert(edited, edited.original).set_bar(pulse, bar)
     it.tunes.retain((other, draft) => draft != other.original)
@@ -41,7 +46,7 @@ pub fn set_bar(pulse: Pulse, bar: Bar) {
 }
 
 pub fn restore() {
-  restored = @entry
+  restored = @chosen
   @discarded = (restored, @tune)
   @drafts.change(it => it.tunes.retain((other, _) => other != restored))
 }
@@ -54,7 +59,7 @@ task offer_undo {
   (restored, hers) = copy @discarded else return
   if await toasts.show_with_button("Restored {restored.title}.", "Undo") {
     @drafts.change(it => it.tunes[restored] = hers)
-    show(restored)
+    choose(restored)
   }
 
   @discarded = none
@@ -62,27 +67,22 @@ task offer_undo {
 
 // A new invention takes the place of the last one, unless she has made that one her own.
 pub fn invent() {
-  invented = invention.invent(Random.below(1_000_000_000)) else return
+  invented = invention.invent(Random.below(1_000_000_000)) else panic("most drafts pass")
   title = "Invention {1 + (@entries.filter_map(invention_number).max() else 0)}"
   if @has_invented and @entries.last() is some(last) and not @drafts.value.tunes.has(last) {
     _ = @entries.pop()
   }
 
   @has_invented = true
-  show(Entry { title, original: invented })
+  choose(Entry { title, original: invented })
 }
 
 fn invention_number(of: Entry) -> Int? { (try of.title.strip_prefix("Invention ")).to_int() }
 
-fn show(shown: Entry) {
-  if not @entries.has(shown) { @entries.push(shown) }
-  @chosen = @entries.find(shown) else panic("it was just added")
-}
-
 task open_shared_tune {
   digits = router.query("tune") else return
   if Tune.parse(digits) is some(shared) {
-    show(Entry { title: "Shared tune", original: shared })
+    choose(Entry { title: "Shared tune", original: shared })
   } else {
     toasts.show("The tune in that link couldn't be read, so here is one of ours.", kind: :warning)
   }

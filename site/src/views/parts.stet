@@ -10,7 +10,7 @@ import ./transport { Switch }
 pub view TunePicker() {
   <div class="tunes" role="group" aria-label="Tune">
     for index, entry in library.entries key index {
-      <Button class="small" aria-pressed={index == library.chosen} on.press={library.choose(index)}>
+      <Button class="small" aria-pressed={entry == library.chosen} on.press={library.choose(entry)}>
         {entry.title}
       </Button>
     }
