@@ -27,7 +27,8 @@ pub fn strike(note: Note, at: Int) {
     id == note.id
       and bar == note.bar
       and time == at
-      and last mix.loudness_of(note, _) returned loudness
+      and last mix.loudness_of(note, chosen_now) returned loudness
+      and chosen_now == old @highlight
       and gain == loudness.gain
   }
 

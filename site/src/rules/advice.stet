@@ -19,6 +19,13 @@ pub table Advice | text: Str {
 pub data Scene { sounding: List<Stripe>, highlight: Highlight, speed: Int, is_speeding_up: Bool }
 
 pub fn advise(scene: Scene) -> Advice {
+  // She's told of a phantom just when there is one, and that it's the one she chose only if it is.
+  claim (result == :choose)
+    == (scene.highlight == :nothing and scene.sounding.any(stripe => stripe.kind == :phantom))
+  claim (result == :let_go) == scene.sounding.any(
+    stripe => stripe.kind == :phantom and scene.highlight == :stripe(stripe.id)
+  )
+
   phantoms = scene.sounding.filter(stripe => stripe.kind == :phantom)
   match scene.highlight {
     :player(_) => :one_player

@@ -46,6 +46,9 @@ fn Beat.timing(self, time: Int) -> Timing {
 pub fn pulse_ms(speed: Speed) -> Int {
   claim result > lookahead_ms
 
+  // That many pulses fill a minute, to within a millisecond each.
+  claim result * speed <= 60_000 < (result + 1) * speed
+
   60_000 / speed
 }
 
@@ -98,6 +101,11 @@ pub fn Duet.advance(edit self, elapsed_ms: Int, tune: Tune, hold: Hold) -> ignor
     }
   }
 
+  // What she holds is always played as her offbeat draws near, unless she has struck in that gap.
+  claim if hold != :nothing and old @now < @beat.pulse(1) - lookahead_ms <= @now {
+    result is not none or (identical(@beat, old @beat) and @beat.answer is not none)
+  }
+
   seen_until = @now + lookahead_ms
   reached = @now + elapsed_ms.clamp(0, lookahead_ms)
   if reached >= @beat.end() { @finish_beat() }
@@ -114,7 +122,7 @@ pub fn Duet.advance(edit self, elapsed_ms: Int, tune: Tune, hold: Hold) -> ignor
 // note can't be put in front of one that she has already heard. Returns how far it skipped.
 pub fn Duet.come_to_rest(edit self) -> Int {
   claim every note in @woven.notes { note.at <= @now }
-  claim @woven == old @woven
+  claim @woven == old @woven and result == @now - old @now
 
   skipped = max(0, (@woven.notes.last()?.at else @now) - @now)
   @now += skipped

@@ -29,9 +29,17 @@ pub fn Tune.from_bars(bars: [Bar]) -> Tune? {
 
 pub fn Tune.digits(self) -> Text { @bars.map(bar => "{bar}").join("") }
 
-pub fn Tune.partner_bar(self, beat: Int) -> Bar { @bars[offbeat_of(beat) - 1] }
+pub fn Tune.partner_bar(self, beat: Int) -> Bar {
+  claim result == @bars[(2 * beat).floor_mod(24)]
 
-pub fn Tune.your_bar(self, beat: Int) -> Bar { @bars[offbeat_of(beat)] }
+  @bars[offbeat_of(beat) - 1]
+}
+
+pub fn Tune.your_bar(self, beat: Int) -> Bar {
+  claim result == @bars[(2 * beat + 1).floor_mod(24)]
+
+  @bars[offbeat_of(beat)]
+}
 
 pub fn Tune.set_bar(edit self, pulse: Pulse, bar: Bar) { @bars[pulse] = bar }
 
