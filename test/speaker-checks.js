@@ -338,7 +338,7 @@ await check("nothing that's played while sound is refused is heard long afterwar
   }
 });
 
-await check("a tap is heard if sound is allowed just after it, as when a finger lifts", async () => {
+await check("a tap is heard if sound is allowed as her finger lifts", async () => {
   const wave = await record(2000, async page => {
     page.allowSound(false);
     await strikeAlone(page, 0);
