@@ -1,6 +1,10 @@
 // Keeping hold of a melody while she misses notes, and its stripe breaks up or ends.
+import random
 import test_tabs { BrowserTab, css, open_tab, wait }
 import ./listening { FakeSpeaker, heard, latest_gains }
+import ./playing { Step, take_step }
+import ./reading { dots }
+import ./rules/tunes { Preset }
 import ./sound/speaker { Speaker }
 
 with test_tabs, Speaker = FakeSpeaker {}
@@ -47,4 +51,79 @@ test "the phantom that she chose is still forward after she misses a note" {
   tune = [8, 4, 0, 9, 5, 1, 8, 0, 4, 9, 1, 5, 8, 4, 0, 9, 4, 1, 8, 5, 0, 4, 1, 9]
   due = List.filled_by(157, i => (142 * i, tune[i % 24]))
   expect heard() == due[..57] + due[58..]
+}
+
+// Each phantom of each tune, with its place in the list and the bars that it keeps to.
+table Melody  | tune: Preset | place: Int | lowest: Int | highest: Int {
+  high_foal   | :three_foals | 1          | 8           | 9
+  middle_foal | :three_foals | 2          | 4           | 5
+  low_foal    | :three_foals | 3          | 0           | 1
+  high_water  | :waterhole   | 1          | 6           | 9
+  low_water   | :waterhole   | 2          | 0           | 2
+  high_grass  | :tall_grass  | 1          | 6           | 9
+  low_grass   | :tall_grass  | 2          | 0           | 2
+  high_gallop | :gallop      | 1          | 6           | 9
+  low_gallop  | :gallop      | 2          | 0           | 2
+}
+
+// The time and the bar of each of a stripe's last five notes on the hide.
+fn last_drawn(tab: BrowserTab, stripe: Str) -> List<(F64, Int)> {
+  places = dots(tab, stripe)
+  places[max(0, places.size - 5)..].filter_map(place => {
+    (x, y) = place.cut(',')
+    (try x.to_float(), (349 - (try (try y).to_int())) / 33)
+  })
+}
+
+fn pitch_of(drawn: [(F64, Int)]) -> Int { 10 * drawn.sum(note => note.1) / drawn.size }
+
+fn expect_nearest_is_forward(tab: BrowserTab, pitch: Int) {
+  expect tab.count(css(".stripe.forward")) == 1 and tab.count(css(".forward.sounding")) == 1
+  forward = last_drawn(tab, ".stripe.forward")
+  var latest = forward.map(((x, bar)) => (x, (bar, 1.0)))
+  for place in 1..=tab.count(css(".stripe")) {
+    other = last_drawn(tab, ".stripe.sounding.behind:nth-of-type({place})")
+    if other.is_empty() { continue }
+    expect (pitch_of(forward) - pitch).abs() <= (pitch_of(other) - pitch).abs()
+    latest.extend(other.map(((x, bar)) => (x, (bar, 0.09))))
+  }
+
+  // The sound, the list and the advice are about that same stripe.
+  latest.sort_with((a, b) => a.0 < b.0)
+  expect latest_gains(2).has(latest[latest.size - 1].1)
+  expect tab.texts(css(".choice[aria-pressed=true] .tally")) == [
+    "{tab.count(css(".forward .dot.partner"))} partner's",
+    "{tab.count(css(".forward .dot.you"))} yours",
+  ]
+
+  is_phantom = forward_names(tab).join("").contains("phantom")
+  expect tab.has_text(css(".coach"), if is_phantom { "Neither of you" } else { "is louder now" })
+}
+
+test "however she slips, the nearest stripe is forward, and soon that's her melody again" {
+  set_time_limit(180s)
+  melody = each(Melody.all)
+  var rng = random.new(Int(melody))
+  speed = rng.between(420, 540) / 5 * 5
+  beat = 2m / speed
+  tab = open_playing(melody.tune.title, speed)
+  wait(3s)
+  tab.press("{melody.place}")
+  pitch = pitch_of(last_drawn(tab, ".stripe.forward"))
+  for _ in 0..5 {
+    wait(beat * rng.between(1, 3))
+    if rng.chance(0.5) {
+      leave_out_her_part(tab, beat * rng.between(1, 6))
+    } else {
+      take_step(tab, Step { action: :tap(:bar(rng.below(10))), then_wait_ms: 0 })
+    }
+
+    expect_nearest_is_forward(tab, pitch)
+  }
+
+  wait(4s)
+  expect_nearest_is_forward(tab, pitch)
+  for (bar, gain) in latest_gains(8) {
+    expect (bar, gain) == (bar, if melody.lowest <= bar <= melody.highest { 1.0 } else { 0.09 })
+  }
 }
