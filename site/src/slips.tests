@@ -3,7 +3,7 @@ import random
 import test_tabs { BrowserTab, css, open_tab, wait }
 import ./listening { FakeSpeaker, heard, latest_gains }
 import ./playing { Step, take_step }
-import ./reading { dots }
+import ./reading { dots, open_fast, stripe_names }
 import ./rules/tunes { Preset }
 import ./sound/speaker { Speaker }
 
@@ -51,6 +51,39 @@ test "the phantom that she chose is still forward after she misses a note" {
   tune = [8, 4, 0, 9, 5, 1, 8, 0, 4, 9, 1, 5, 8, 4, 0, 9, 4, 1, 8, 5, 0, 4, 1, 9]
   due = List.filled_by(157, i => (142 * i, tune[i % 24]))
   expect heard() == due[..57] + due[58..]
+}
+
+test "a highlight waits on her partner's stripe while she rests, and then comes back to hers" {
+  tab = open_fast("/?tune=090909090909090909090909")
+  wait(2s)
+  expect tab.texts(css(".about")) == ["You alone", "Your partner alone"]
+  tab.click("High stripe")
+  tab.click(her_part_switch)
+  wait(3s)
+  expect tab.texts(css(".about")) == ["Your partner alone"]
+  expect forward_names(tab) == ["Single stripe"] and latest_gains(2) == [(0, 1.0), (0, 1.0)]
+
+  tab.click(her_part_switch)
+  wait(1s)
+  expect stripe_names(tab) == ["High stripe", "Low stripe"]
+  expect forward_names(tab) == ["High stripe"]
+  expect latest_gains(4).all(((bar, gain)) => gain == (if bar == 9 { 1.0 } else { 0.09 }))
+
+  if each(true, false) { tab.click("High stripe") } else { tab.press("escape") }
+  expect forward_names(tab).is_empty() and latest_gains(4).all(((_, gain)) => gain == 0.6)
+}
+
+test "a highlight that has passed to another stripe only leaves it for a nearer one" {
+  (key, forward) = each(("l", "Low stripe"), ("k", "High stripe"))
+  tab = open_fast("/?tune=040404040404040404040404")
+  wait(2s)
+  tab.click("High stripe")
+  tab.click(her_part_switch)
+  wait(3s)
+
+  // Her partner is four bars below what she chose. L is four above it, and K is three.
+  tab.press(key)
+  expect stripe_names(tab) == ["High stripe", "Low stripe"] and forward_names(tab) == [forward]
 }
 
 // Each phantom of each tune, with its place in the list and the bars that it keeps to.

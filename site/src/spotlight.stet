@@ -1,23 +1,25 @@
 // What she has brought forward. The duet never hears of it, so it can't affect which notes come.
 import ./rules/mix { Highlight, Sound }
 import ./rules/notes { Note }
+import ./rules/pick { Pick }
 import ./session
 import ./sound/speaker { Speaker }
 import ./sound/timbre
 
-var chosen = Highlight.nothing
+var chosen = Pick.nothing
 
-// A stripe that has ended lets go of the highlight, or every note would be left in the background.
-pub live highlight: Highlight = match @chosen {
-  :stripe(id) if not session.sounding.any(stripe => stripe.id == id) => :nothing
-  else => @chosen
+pub live highlight = @chosen.highlight(session.sounding)
+
+task follow_melody {
+  restart on @highlight
+
+  @chosen.follow(@highlight)
 }
 
-// Choosing the same thing again lets it go.
 pub fn toggle(choice: Highlight) {
   claim never uses Speaker
 
-  @chosen = if @highlight == choice { :nothing } else { choice }
+  @chosen.toggle(choice, session.sounding)
 }
 
 // This is all that the session may use here (see package.stet), and it gives nothing back.

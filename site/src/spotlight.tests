@@ -173,7 +173,7 @@ test "choosing a stripe on the hide doesn't disturb the notes" {
   expect heard() == List.filled_by(12, i => (120 * i, bars[i]))
 }
 
-test "when the chosen stripe ends, the rest come back" {
+test "when the chosen stripe ends, the nearest one comes forward" {
   tab = open_fast()
   wait(1640ms)
   tab.press("p")
@@ -184,5 +184,5 @@ test "when the chosen stripe ends, the rest come back" {
   wait(1s)
   expect latest_gains(5).all(((_, gain)) => gain == 0.09)
   wait(1s)
-  expect latest_gains(5).all(((_, gain)) => gain == 0.6)
+  expect latest_gains(5).all(((bar, gain)) => gain == (if bar > 4 { 0.09 } else { 1.0 }))
 }

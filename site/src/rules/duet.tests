@@ -88,7 +88,6 @@ test "whatever she does, the partner never skips or repeats a note" (
   }
 }
 
-// A highlight follows a stripe's id, so it would be lost if a phantom kept breaking up.
 test "phantoms last through uneven timing and missed notes" {
   tune = each(Preset.waterhole, :tall_grass, :gallop).tune()
   var duet = Duet(speed: each(320, 420, 540), is_speeding_up: false), rng = random.new(each(0..3))
