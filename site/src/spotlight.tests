@@ -1,3 +1,4 @@
+import sim { always }
 import test_tabs { BrowserTab, css, open_tab, wait }
 import ./listening { FakeSpeaker, heard, latest_gains }
 import ./playing { Step, open_session, take_step }
@@ -21,6 +22,56 @@ test "a phantom becomes the partner's own stripe once her notes have left it" {
   wait(5200ms)
   expect stripe_names(tab) == ["High stripe", "Low stripe"]
   expect tab.texts(css(".about")) == List.filled(2, "Your partner alone")
+}
+
+test "one tap doesn't make a phantom of the partner's stripe" {
+  set_time_limit(120s)
+  tab = open_tab("/")
+  tab.set_frame_rate(20)
+  tab.type("Speed", "540")
+  tab.click("Play")
+  always(
+    () => tab.count(css(".phantom")) == 0 and not tab.has_text(css(".coach"), "A phantom!"),
+    () => {
+      wait(6s)
+      tab.press("k")
+      wait(1s)
+      expect stripe_names(tab) == ["High stripe", "Low stripe"]
+      expect tab.texts(css(".about")) == ["Mostly your partner", "Your partner alone"]
+      wait(5s)
+    },
+  )
+}
+
+test "a phantom is mostly the partner's once she has stopped for a while" {
+  set_time_limit(120s)
+  tab = open_fast()
+  tab.set_frame_rate(20)
+  wait(8s)
+  tab.click("Play my part for me")
+  wait(4s)
+  expect stripe_names(tab) == ["High stripe", "Low stripe"]
+  expect tab.texts(css(".about")) == List.filled(2, "Mostly your partner")
+}
+
+test "a stripe that she fills with her own notes is mostly hers" {
+  tab = open_tab("/")
+  for key in ["k", "k", "k"] { tab.press(key) }
+
+  wait(400ms)
+  expect stripe_names(tab) == ["Single stripe"] and tab.texts(css(".about")) == ["Mostly you"]
+}
+
+test "each tune keeps its phantoms at every moment while both parts are played" {
+  set_time_limit(120s)
+  (title, count) = each(("Waterhole", 2), ("Tall grass", 2), ("Gallop", 2), ("Three foals", 3))
+  tab = open_tab("/")
+  tab.set_frame_rate(20)
+  tab.click(title)
+  tab.type("Speed", "480")
+  tab.click("Play my part for me")
+  wait(5s)
+  always(() => tab.count(css(".choice .phantom")) == count, () => wait(14s))
 }
 
 test "slowing down joins the phantoms into one stripe" {

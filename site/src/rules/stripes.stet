@@ -10,11 +10,15 @@ const shortest_phantom = 4
 const latest_notes = 12
 const fewest_left_out = 3
 
+// A player has a fair share of a stripe with at least 2 of its latest 8 notes.
+const share_notes = 8
+const fair_share = 2
+
 // A stripe's pitch is the average of its last few notes.
 const pitch_notes = 5
 
 // A shared stripe has both players in it but hides nothing, as when it's simply all that they play.
-pub type Kind = solo(Player) | shared | phantom
+pub type Kind = solo(Player) | mostly(Player) | shared | phantom
 
 pub type Stripe { pub readonly id: Int, pub readonly notes: List<Note>, pub readonly kind: Kind }
   claim @notes.size > 0
@@ -22,14 +26,35 @@ pub type Stripe { pub readonly id: Int, pub readonly notes: List<Note>, pub read
     (any note in @notes { note.player == :partner })
       and (any note in @notes { note.player == :you })
   }
+  claim if @kind == :phantom {
+    of_latest_eight(@notes, :partner) >= 2 and of_latest_eight(@notes, :you) >= 2
+  }
   claim if @kind is :solo(player) {
     every note in @notes { note.player == player }
   }
 
-// It has both players and at least four notes, and leaves out three of the latest twelve.
+  // It's mostly one player's just if it has four notes and the other is in it without a fair share.
+  claim (@kind == :mostly(:partner)) == is_barely_in(@notes, :you)
+  claim (@kind == :mostly(:you)) == is_barely_in(@notes, :partner)
+
+  // Nobody is told that a stripe is mostly theirs while the other player has as much of it.
+  claim if @kind is :mostly(player) { 2 * of_latest_eight(@notes, player) > min(@notes.size, 8) }
+
+spec fn of_latest_eight(members: [Note], player: Player) -> Int {
+  members[max(0, members.size - 8)..].count(note => note.player == player)
+}
+
+spec fn is_barely_in(members: [Note], player: Player) -> Bool {
+  members.size >= 4
+    and (any note in members { note.player == player })
+    and of_latest_eight(members, player) < 2
+}
+
+// It has a fair share from each player and at least four notes, and leaves out three of the latest
+// twelve.
 spec fn is_hidden_tune(stripe: Stripe, played: [Note]) -> Bool {
-  (any note in stripe.notes { note.player == :partner })
-    and (any note in stripe.notes { note.player == :you })
+  of_latest_eight(stripe.notes, :partner) >= 2
+    and of_latest_eight(stripe.notes, :you) >= 2
     and stripe.notes.size >= 4
     and played[max(0, played.size - 12)..].count(note => note.stripe != stripe.id) >= 3
 }
@@ -92,7 +117,12 @@ fn members_of(woven: Weave, stripe: Int) -> List<Note> {
 fn kind_of(members: [Note], left_out: Int) -> Kind {
   if members.all(note => note.player == :partner) { return :solo(:partner) }
   if members.all(note => note.player == :you) { return :solo(:you) }
-  if members.size >= shortest_phantom and left_out >= fewest_left_out { :phantom } else { :shared }
+  if members.size < shortest_phantom { return :shared }
+
+  latest = last(members, share_notes)
+  if latest.count(note => note.player == :you) < fair_share { return :mostly(:partner) }
+  if latest.count(note => note.player == :partner) < fair_share { return :mostly(:you) }
+  if left_out >= fewest_left_out { :phantom } else { :shared }
 }
 
 fn last(members: [Note], count: Size) -> [Note] { members[max(0, members.size - count)..] }

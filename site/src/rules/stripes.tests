@@ -1,4 +1,4 @@
-import ./notes { Bar }
+import ./notes { Bar, Strike }
 import ./samples { taking_turns }
 
 fn kinds(bars: [Bar], gap_ms: Int) -> List<Kind> {
@@ -29,6 +29,32 @@ test "three notes are too few to be a phantom" {
 
 test "two stray notes don't turn the rest into a phantom" {
   expect kinds([1, 7, 1, 2, 8, 2, 1], 120) == [:shared, :shared]
+}
+
+// The kind of a stripe on one bar, with a `p` for each of the partner's notes and a `y` for hers.
+// If it stands apart, three notes follow at the other end of the xylophone.
+fn kind_played_by(players: Str, stands_apart: Bool) -> Kind {
+  var woven = Weave()
+  for letter in players.bytes {
+    woven.add(Strike { at: 0, bar: 0, player: if letter == 'p' { :partner } else { :you } })
+  }
+
+  for _ in 0..if stands_apart { 3 } else { 0 } { woven.add(Strike { at: 0, bar: 9, player: :you }) }
+
+  gather(woven)[0].kind
+}
+
+test kind_played_by {
+  "ppy", true              => :shared
+  "pppy", true             => :mostly(:partner)
+  "pppy", false            => :mostly(:partner)
+  "pyyy", true             => :mostly(:you)
+  "ppyy", true             => :phantom
+  "ppyy", false            => :shared
+  "yypppppp", true         => :phantom
+  "yyppppppp", true        => :mostly(:partner)
+  "ypppppppp", true        => :mostly(:partner)
+  "pppppppppyyyyyyy", true => :mostly(:you)
 }
 
 test "stripes are listed from the highest, until they fall silent" {

@@ -66,8 +66,10 @@ fn register(place: Int, count: Int) -> Str {
 }
 
 table describe(kind: Kind) -> Str {
-  :phantom        => "Neither of you is playing this"
-  :shared         => "Both of you, with nothing hidden"
-  :solo(:partner) => "Your partner alone"
-  :solo(:you)     => "You alone"
+  :phantom          => "Neither of you is playing this"
+  :shared           => "Both of you, with nothing hidden"
+  :mostly(:partner) => "Mostly your partner"
+  :mostly(:you)     => "Mostly you"
+  :solo(:partner)   => "Your partner alone"
+  :solo(:you)       => "You alone"
 }

@@ -35,8 +35,8 @@ pub view Story() {
       <p>
         "Circles are your partner's notes, and diamonds are yours. Each joins the one black "
         "stripe that's closest in pitch and time. The brown ones are only shadows. A phantom is "
-        "a stripe that stands apart from the rest and has notes from both of you. It's a guess "
-        "at what you'll hear, and your ear may find others."
+        "a stripe that stands apart from the rest and has a fair share of notes from each of you. "
+        "It's a guess at what you'll hear, and your ear may find others."
       </p>
     </section>
     <section>

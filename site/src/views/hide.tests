@@ -81,8 +81,16 @@ fn expect_list_describes_hide(tab: BrowserTab) {
     hers = found.count(mark => mark.is_hers)
     expect tab.texts(css("{choice} .tally")) == ["{found.size - hers} partner's", "{hers} yours"]
 
+    latest = found[max(0, found.size - 8)..]
+    hers_lately = latest.count(mark => mark.is_hers)
+    partners_lately = latest.size - hers_lately
+    is_uneven = found.size >= 4 and 0 < hers < found.size and min(hers_lately, partners_lately) < 2
+    about = tab.texts(css("{choice} .about"))
+    expect (about == ["Mostly your partner"]) == (is_uneven and partners_lately > hers_lately)
+    expect (about == ["Mostly you"]) == (is_uneven and hers_lately > partners_lately)
+
     words = tab.texts(css(choice)).join("")
-    if words.contains("phantom") { expect 0 < hers < found.size }
+    if words.contains("phantom") { expect hers_lately >= 2 and partners_lately >= 2 }
     expect words.contains("Neither of you") == words.contains("phantom")
     expect words.contains("Your partner alone") == (hers == 0)
     expect words.contains("You alone") == (hers == found.size)
