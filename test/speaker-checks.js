@@ -352,4 +352,28 @@ await check("a tap is heard if sound is allowed as her finger lifts", async () =
   expectLoudness(1, findNotes(wave, [{ ms: 30, bar: 0 }])[0].loudness, "her first note");
 });
 
+await check("the page says so just while its sound is held back, and a tap wakes it", async () => {
+  const wave = await record(3000, async page => {
+    const expectNotice = async (isDue, afterMs, when) => {
+      await page.wait(afterMs);
+      if (page.shows("No sound yet") !== isDue) throw new Error(`the notice is wrong ${when}`);
+    };
+
+    page.allowSound(false);
+    await page.click("Play");
+    await expectNotice(false, 480, "before half a second");
+    await expectNotice(true, 48, "after half a second");
+    page.allowSound(true);
+    await page.tapElsewhere();
+    await expectNotice(false, 16, "after her tap");
+    await expectNotice(false, 800, "while it sounds");
+    page.allowSound(false);
+    await expectNotice(true, 528, "when the sound is stopped again");
+  });
+
+  // The sound began at 528 ms, and the partner's second note was due at 1200 ms.
+  const [second] = findNotes(wave, [{ ms: 672, bar: 1 }]);
+  expectLoudness(1, second.loudness, "the partner's second note");
+});
+
 await fetch("report", { method: "POST", body: JSON.stringify(results) });

@@ -93,6 +93,14 @@ export async function record(lengthMs, play) {
       await nextTurn();
     },
 
+    // Lifts a finger from a part of the page that isn't a control.
+    async tapElsewhere() {
+      main.dispatchEvent(new page.PointerEvent("pointerup", { bubbles: true }));
+      await nextTurn();
+    },
+
+    shows(words) { return main.textContent.includes(words); },
+
     async setSpeed(speed) {
       const slider = main.querySelector("[aria-label=Speed]");
       slider.value = speed;

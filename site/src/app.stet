@@ -11,6 +11,7 @@ import ./views/coach { Coach }
 import ./views/guide { Story, Welcome }
 import ./views/hide { Hide, Preview }
 import ./views/parts { Parts, TunePicker }
+import ./views/silence { SilenceNotice }
 import ./views/transport { Transport }
 import ./views/xylophone { Pad, Xylophone }
 
@@ -32,6 +33,8 @@ view Page() {
       <p class="alert warning" role="alert">
         "This browser can't make sound, but you can still watch the stripes."
       </p>
+    } else if session.is_playing {
+      <SilenceNotice/>
     }
     <Coach/>
     <div class="pair">

@@ -6,6 +6,7 @@ pub data FakeSpeaker {}
 
 pub FakeSpeaker is Speaker {
   fn switch_on(self) -> Bool { true }
+  fn is_held_back(self) -> Bool { false }
   fn strike(self, _id: Int, _bar: Bar, _at: Int, _gain: F64) {}
   fn set_gain(self, _id: Int, _gain: F64) {}
 }

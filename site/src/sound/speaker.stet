@@ -7,6 +7,9 @@ pub port Speaker {
   // A browser only allows this after a click or a key press. It's false if there can be no sound.
   switch_on() -> Bool
 
+  // Whether it has been switched on, but the browser isn't letting it sound.
+  is_held_back() -> Bool
+
   // Plays a note when `clock_ms` reaches `at`, or at once if that has come.
   strike(id: Int, bar: Bar, at: Int, gain: F64)
 
@@ -52,6 +55,10 @@ pub data WebSpeaker {}
 
 pub WebSpeaker is Speaker {
   fn switch_on(self) -> Bool { start_rig() }
+
+  fn is_held_back(self) -> Bool {
+    speaker.rig is some(ready) and ready.context.state != :running
+  }
 
   fn strike(self, id: Int, bar: Bar, at: Int, gain: F64) {
     if edit speaker.rig is some(ready) { ready.strike(id, bar, at, gain) }
