@@ -5,17 +5,16 @@ import router
 import storage
 import widgets/toasts
 import ./rules/invention
+import ./rules/menu as menus { Entry, Menu, Offer }
 import ./rules/notes { Bar }
 import ./rules/tunes { Preset, Pulse, Tune }
 
-pub data Entry is Json { title: Text, original: Tune }
-
-// Her version of each tune that she has changed.
-data Drafts is Json { tunes: Map<Entry, Tune> = Map() }
+// Her version of each tune that she has changed, and the name that she knows it by.
+data Drafts is Json { tunes: Map<Entry, Tune> = Map(), names: Map<Entry, Text> = Map() }
 
 live drafts = storage.slot("drafts", Drafts {})
 
-pub var entries = presets_and(@drafts.value.tunes.keys())
+pub var menu = presets_and(@drafts.value)
 pub var chosen = entry_of(:waterhole)
 var has_invented = false
 var discarded: (Entry, Tune)? = none
@@ -25,30 +24,41 @@ pub live is_changed = @tune != @chosen.original
 
 fn entry_of(preset: Preset) -> Entry { Entry { title: preset.title, original: preset.tune() } }
 
-fn presets_and(kept: [Entry]) -> List<Entry> {
-  presets = Preset.all.map(entry_of)
-  presets + kept.filter(other => not presets.has(other))
+fn presets_and(kept: Drafts) -> Menu {
+  entries = Preset.all.map(entry_of) + kept.tunes.keys()
+  Menu(entries.map(entry => Offer { entry, name: kept.names.get(entry) else entry.title }))
+}
+
+// The names are saved too, since the drafts can change places, and their numbers mustn't follow.
+fn change_drafts(make_change: pure fn(edit Map<Entry, Tune>)) {
+  offers = @menu.offers
+  @drafts.change(it => {
+    make_change(edit it.tunes)
+    for offer in offers { it.names[offer.entry] = offer.name }
+
+    it.names.retain((entry, _) => it.tunes.has(entry))
+  })
 }
 
 // A tune that isn't on offer yet is added.
 pub fn choose(entry: Entry) {
-  if not @entries.has(entry) { @entries.push(entry) }
+  @menu.add(Offer { entry, name: entry.title })
   @chosen = entry
 }
 
 pub fn set_bar(pulse: Pulse, bar: Bar) {
   if @tune.bars[pulse] == bar { return }
   edited = @chosen
-  @drafts.change(it => {
-    it.tunes.get_or_insert(edited, edited.original).set_bar(pulse, bar)
-    it.tunes.retain((other, draft) => draft != other.original)
+  change_drafts(kept => {
+    kept.get_or_insert(edited, edited.original).set_bar(pulse, bar)
+    kept.retain((other, draft) => draft != other.original)
   })
 }
 
 pub fn restore() {
   restored = @chosen
   @discarded = (restored, @tune)
-  @drafts.change(it => it.tunes.retain((other, _) => other != restored))
+  change_drafts(kept => kept.retain((other, _) => other != restored))
 }
 
 // The offer is withdrawn if she changes that tune again, since it would overwrite the change.
@@ -57,9 +67,10 @@ task offer_undo {
   restart on @discarded
 
   (restored, hers) = copy @discarded else return
-  if await toasts.show_with_button("Restored {restored.title}.", "Undo") {
-    @drafts.change(it => it.tunes[restored] = hers)
+  name = @menu.name_of(restored) else restored.title
+  if await toasts.show_with_button("Restored {name}.", "Undo") {
     choose(restored)
+    change_drafts(kept => kept[restored] = hers)
   }
 
   @discarded = none
@@ -68,16 +79,18 @@ task offer_undo {
 // A new invention takes the place of the last one, unless she has made that one her own.
 pub fn invent() {
   invented = invention.invent(Random.below(1_000_000_000)) else panic("most drafts pass")
-  title = "Invention {1 + (@entries.filter_map(invention_number).max() else 0)}"
-  if @has_invented and @entries.last() is some(last) and not @drafts.value.tunes.has(last) {
-    _ = @entries.pop()
+  title = "Invention {1 + (@menu.offers.filter_map(invention_number).max() else 0)}"
+  if @has_invented
+      and @menu.offers.last() is some(last)
+      and not @drafts.value.tunes.has(last.entry) {
+    @menu.remove_last()
   }
 
   @has_invented = true
   choose(Entry { title, original: invented })
 }
 
-fn invention_number(of: Entry) -> Int? { (try of.title.strip_prefix("Invention ")).to_int() }
+fn invention_number(of: Offer) -> Int? { (try of.name.strip_prefix("Invention ")).to_int() }
 
 task open_shared_tune {
   digits = router.query("tune") else return

@@ -9,9 +9,13 @@ import ./transport { Switch }
 
 pub view TunePicker() {
   <div class="tunes" role="group" aria-label="Tune">
-    for index, entry in library.entries key index {
-      <Button class="small" aria-pressed={entry == library.chosen} on.press={library.choose(entry)}>
-        {entry.title}
+    for index, offer in library.menu.offers key index {
+      <Button
+        class="small"
+        aria-pressed={offer.entry == library.chosen}
+        on.press={library.choose(offer.entry)}
+      >
+        {offer.name}
       </Button>
     }
     <Button class="small" on.press={library.invent()}>
