@@ -33,3 +33,9 @@ pub fn score(tab: BrowserTab) -> Text {
     .filled_by(12, i => tab.value("Partner's note {i + 1}") + tab.value("Your note {i + 1}"))
     .join("")
 }
+
+// Whether all of a control is within a window of this width, with none of its words cut off.
+pub fn is_whole(tab: BrowserTab, target: Str, window_width: F64) -> Bool {
+  box = tab.bounding_box(target)
+  box.x >= 0.0 and box.x + box.width <= window_width and not tab.overflows_horizontally(target)
+}

@@ -70,7 +70,5 @@ polyline {
 input:is(:hover, :focus-visible) + .mark { outline: 2px solid var(--hide); outline-offset: 2px }
 
 @media (max-width: 52rem) {
-  .tunes { flex-wrap: nowrap; overflow-x: auto }
-  .tunes button { flex: none }
   .step .mark { scale: 0.7 }
 }

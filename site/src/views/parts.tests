@@ -1,6 +1,6 @@
 import test_tabs { css, open_tab, wait }
 import ../listening { FakeSpeaker, heard }
-import ../reading { open_fast, score, stripe_names }
+import ../reading { is_whole, open_fast, score, stripe_names }
 import ../sound/speaker { Speaker }
 
 with test_tabs, Speaker = FakeSpeaker {}
@@ -82,4 +82,16 @@ test "a damaged link is explained, and the page still has a tune" {
   tab = open_tab("/?tune={each("", "9118", "91182291870071182271660x")}")
   expect tab.has_text(css(".toast"), "couldn't be read")
   expect score(tab) == "711822918700711822716600"
+}
+
+test "on a phone, every tune and Invent a tune can be read without scrolling sideways" {
+  set_time_limit(120s)
+  tab = open_tab("/?tune=911822918700711822716600")
+  tab.resize(390, 800)
+  tab.click("Invent a tune")
+  for name in ["Waterhole", "Three foals", "Shared tune", "Invention 1", "Invent a tune"] {
+    expect is_whole(tab, name, 390.0)
+  }
+
+  expect not tab.overflows_horizontally(css(".tunes, html"))
 }
