@@ -1,4 +1,5 @@
 // The notes that the two players strike. Every time is in milliseconds of playing.
+import json { Json }
 
 pub const bar_count = 10
 
@@ -6,8 +7,9 @@ pub const bar_count = 10
 pub type Bar = Int where 0 <= it < bar_count
 
 pub type Player = partner | you
+pub Player is Json
 
-pub data Strike { at: Int, bar: Bar, player: Player }
+pub data Strike is Json { at: Int, bar: Bar, player: Player }
 
 // A strike that has been sorted into a stripe. A stripe has the id of the note that began it.
 pub data Note { key id: Int, at: Int, bar: Bar, player: Player, stripe: Int }
