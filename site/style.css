@@ -14,6 +14,7 @@
   --gold: #f2b84b;
   --partner: #45c8c0;
   --you: #ff7f45;
+  --recording: #b3261e;
   background: var(--night);
 }
 

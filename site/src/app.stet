@@ -12,6 +12,7 @@ import ./views/guide { Story, Welcome }
 import ./views/hide { Hide, Preview }
 import ./views/parts { Parts, TunePicker }
 import ./views/silence { SilenceNotice }
+import ./views/takes { TakeBadge, Takes }
 import ./views/transport { Transport }
 import ./views/xylophone { Pad, Xylophone }
 
@@ -40,11 +41,13 @@ view Page() {
     <div class="pair">
       <div class="stage">
         if session.has_begun { <Hide/> } else { <Preview/><Welcome/> }
+        <TakeBadge/>
       </div>
       <Chooser/>
     </div>
     <div class="pair"><Xylophone/><Pad/></div>
     <Transport/>
+    <Takes/>
     <Parts/>
     <Story/>
     <toasts.ToastList/>

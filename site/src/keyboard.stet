@@ -11,7 +11,7 @@ const bar_codes: List<Text> = [
   "KeyA", "KeyS", "KeyD", "KeyF", "KeyG", "KeyH", "KeyJ", "KeyK", "KeyL", "Semicolon",
 ]
 
-type Shortcut = play_or_pause | choose(Highlight)
+type Shortcut = play_or_pause | record | choose(Highlight)
 
 var listener = shortcuts.Listener()
 
@@ -19,6 +19,7 @@ var listener = shortcuts.Listener()
 fn commands() -> List<Command<Shortcut>> {
   var all: List<Command<Shortcut>> = [
     Command { id: :play_or_pause, label: "Play or pause", keys: "p" },
+    Command { id: :record, label: "Record, or stop recording", keys: "r" },
     Command { id: :choose(:nothing), label: "Hear everything evenly", keys: "escape" },
   ]
   for place, stripe in session.sounding {
@@ -51,6 +52,7 @@ pub fn key_down(event: KeyEvent) {
   } else if not event.repeat {
     match @listener.press(event, commands()) {
       some(:play_or_pause) => session.toggle_playing()
+      some(:record) => session.toggle_recording()
       some(:choose(choice)) => spotlight.toggle(choice)
       none => {}
     }

@@ -1,10 +1,12 @@
 // What's being played, and the clock that moves it along.
 import ./library
+import ./recorder
 import ./rules/duet as duets { Duet, Hold }
 import ./rules/hands as fingers { Finger, Hands }
-import ./rules/notes { Bar }
+import ./rules/notes { Bar, Note, Strike }
 import ./rules/stripes as striping
 import ./rules/tunes { Pulse, Tune }
+import ./shelf
 import ./sound/speaker { Speaker }
 import ./spotlight
 
@@ -48,10 +50,20 @@ pub fn pause() {
   @is_playing = false
   @updated_at += @duet.come_to_rest()
   lift_all()
+  recorder.pause()
 }
 
 pub fn toggle_playing() {
   if @is_playing { pause() } else { play() }
+}
+
+pub fn toggle_recording() {
+  if recorder.is_recording {
+    recorder.stop()
+  } else if shelf.check_room() {
+    play()
+    recorder.start(@duet.woven.notes.map(note => as_heard(note)))
+  }
 }
 
 // Any note of hers wakes the partner, so there's no note that isn't on the hide.
@@ -136,11 +148,17 @@ fn perform(id: Int) {
   }
 
   note = @duet.woven.notes.last_where(other => other.id == id) else panic("it was just added")
-  at = @updated_at + note.at - @duet.now
-  spotlight.strike(note, at)
+  heard = as_heard(note)
+  spotlight.strike(note, heard.at)
+  recorder.hear(heard)
   if @is_writing and note.player == :you {
     @unwritten.push((tunes.offbeat_of(@duet.beat.number), note.bar))
   }
+}
+
+// One of the duet's notes, timed by the speaker's clock.
+fn as_heard(note: Note) -> Strike {
+  Strike { at: @updated_at + note.at - @duet.now, bar: note.bar, player: note.player }
 }
 
 // Saving can run other code, so it waits until the playing of the note is over.

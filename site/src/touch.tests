@@ -59,8 +59,8 @@ test "each button around the instrument takes a touch just once, whatever her ot
   tab.click("Play my part for me")
   wait(2s)
 
-  // The other two are Pause and Invent a tune.
-  expect tab.count(css(":is(.tunes, .chooser, .transport) button")) == toggles.size + 2
+  // The other three are Pause, Record and Invent a tune.
+  expect tab.count(css(":is(.tunes, .chooser, .transport) button")) == toggles.size + 3
   for target in toggles {
     was_on = is_on(tab, target)
     touch(tab, target, other_hand)
@@ -69,6 +69,9 @@ test "each button around the instrument takes a touch just once, whatever her ot
 
   touch(tab, "Invent a tune", other_hand)
   expect is_on(tab, "Invention 1")
+  touch(tab, "Record", other_hand)
+  touch(tab, "Stop recording", other_hand)
+  expect tab.is_visible("Record")
   touch(tab, "Pause", other_hand)
   expect tab.is_visible("Play")
 

@@ -47,6 +47,7 @@ pub view Story() {
         <dt><kbd>"1"</kbd>" "<kbd>"2"</kbd>" "<kbd>"3"</kbd></dt><dd>"Bring a stripe forward"</dd>
         <dt><kbd>"Esc"</kbd></dt><dd>"Hear everything evenly"</dd>
         <dt><kbd>"P"</kbd></dt><dd>"Play or pause"</dd>
+        <dt><kbd>"R"</kbd></dt><dd>"Record, or stop recording"</dd>
         <dt><kbd>"Enter"</kbd></dt><dd>"Press the button that has the focus"</dd>
       </dl>
     </section>

@@ -1,5 +1,6 @@
-// The controls for starting, stopping and the speed.
+// The controls for starting, stopping, recording and the speed.
 import icons { Icon }
+import ../recorder
 import ../rules/duet
 import ../session
 import ./button { Button }
@@ -12,6 +13,10 @@ pub view Transport() {
       } else {
         <Icon name={icons.play}/>"Play"
       }
+    </Button>
+    <Button class="record" class.on={recorder.is_recording} on.press={session.toggle_recording()}>
+      <span class="lamp"></span>
+      if recorder.is_recording { "Stop recording" } else { "Record" }
     </Button>
     <div class="speed">
       <input

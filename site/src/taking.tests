@@ -1,0 +1,43 @@
+// Helpers that record takes on the page, and read back the list of them.
+import test_tabs { BrowserTab, css, open_tab, wait }
+
+pub fn listed(tab: BrowserTab) -> List<Text> { tab.texts(css(".takes li strong")) }
+
+pub fn sizes(tab: BrowserTab) -> List<Text> { tab.texts(css(".takes li small")) }
+
+// Starts to record with both parts playing. The first note is at 400 ms.
+pub fn start_recording(tune: Str, speed: Int) -> BrowserTab {
+  tab = open_tab("/")
+  tab.set_frame_rate(20)
+  tab.click(tune)
+  tab.type("Speed", "{speed}")
+  tab.click("Record")
+  tab.click("Play my part for me")
+  tab
+}
+
+pub fn record_waterhole() -> BrowserTab {
+  tab = start_recording("Waterhole", 200)
+  wait(14_600ms)
+  tab.click("Stop recording")
+  tab
+}
+
+// This is still recording at 2,350 ms, when the partner's third note is waiting.
+pub fn play_three_taps() -> BrowserTab {
+  tab = open_tab("/")
+  tab.type("Speed", "120")
+  tab.click("Record")
+  wait(950ms)
+  tab.press("l")
+  wait(400ms)
+  tab.press("a")
+  tab.press("d")
+  wait(1s)
+  tab
+}
+
+// Records a take of just one tap, and leaves the duet paused.
+pub fn record_tap(tab: BrowserTab, key: Str) {
+  for pressed in ["r", key, "r", "p"] { tab.press(pressed) }
+}
