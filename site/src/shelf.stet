@@ -9,6 +9,8 @@ const most_kept = 20
 
 data Kept is Json { number: Int, music: Take }
 
+fn Kept.name(self) -> Text { "Take {@number}" }
+
 pub data Listed { key id: Text, name: Text, music: Take }
 
 // Each take is saved by itself under a new id, so that keeping one can't overwrite another.
@@ -18,7 +20,7 @@ live kept = storage.records<Kept>("takes")
 live last_number = storage.slot("last_take_number", 0, shows_notice: false)
 
 pub live listed = @kept.all
-  .map((id, hers) => (hers.number, Listed { id, name: "Take {hers.number}", music: hers.music }))
+  .map((id, hers) => (hers.number, Listed { id, name: hers.name(), music: hers.music }))
   .sorted_by(((number, _)) => number)
   .map(((_, entry)) => entry)
 
@@ -37,4 +39,13 @@ pub fn keep(music: Take) {
   })
 
   @kept.set(page.uuid(), Kept { number, music })
+}
+
+// Each deletion has its own offer, so that a second doesn't cost her the first.
+pub action delete(id: Text) {
+  overlap if running
+
+  deleted = copy @kept.all.get(id) else return
+  @kept.remove(id)
+  if await toasts.show_with_button("Deleted {deleted.name()}.", "Undo") { @kept.set(id, deleted) }
 }

@@ -18,6 +18,53 @@ test "with 20 takes kept, Record only asks her to make room" {
   expect tab.has_text(css(".toast"), "Delete a take to make room.")
   expect tab.is_visible("Record") and tab.is_visible("Play") and Speaker.strike.calls.size == 20
   expect listed(tab) == first_names(20)
+
+  // Undo brings a take back even if another has taken its room.
+  tab.click("Delete Take 7")
+  record_tap(tab, "a")
+  tab.click("Undo")
+  tab.press("r")
+  expect listed(tab) == first_names(21) and tab.is_visible("Record")
+}
+
+test "a deleted take's number isn't used again, and Undo brings it back" {
+  tab = open_tab("/")
+  tab.click("Record")
+  wait(200ms)
+  tab.click("Stop recording")
+  for key in ["a", "s"] { record_tap(tab, key) }
+
+  tab.click("Delete Take 2")
+  record_tap(tab, "d")
+  expect listed(tab) == ["Take 1", "Take 3"]
+  wait(9900ms)
+  tab.click("Undo")
+  tab.reload()
+  expect listed(tab) == first_names(3)
+}
+
+test "after ten seconds a deleted take is gone for good, and so is its number" {
+  tab = open_tab("/")
+  record_tap(tab, "a")
+  tab.click("Delete Take 1")
+  wait(10_500ms)
+  expect not tab.is_visible("Undo")
+  tab.reload()
+  record_tap(tab, "a")
+  expect listed(tab) == ["Take 2"]
+}
+
+test "each of two deletions can be undone" {
+  tab = open_tab("/")
+  for key in ["a", "s"] { record_tap(tab, key) }
+
+  for name in first_names(2) { tab.click("Delete {name}") }
+
+  expect tab.has_text(css(".toast:last-of-type"), "Deleted Take 1.")
+  tab.click(css(".toast:last-of-type button", text: "Undo"))
+  expect listed(tab) == ["Take 1"]
+  tab.click("Undo")
+  expect listed(tab) == first_names(2)
 }
 
 test "two tabs that record at the same time each keep their take" {

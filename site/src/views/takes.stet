@@ -1,4 +1,5 @@
 // Her takes, and what the page is doing with one.
+import icons { Icon }
 import ../recorder
 import ../shelf { Listed }
 
@@ -23,6 +24,9 @@ view Row(entry: Listed) {
       "{entry.music.strikes.size.with_noun("note", "notes")}, "
       "{seconds(entry.music.length_ms())} seconds"
     </small>
+    <button class="ghost icon" aria-label="Delete {entry.name}" on.click={shelf.delete(entry.id)}>
+      <Icon name={icons.trash_2}/>
+    </button>
   </li>
 }
 
