@@ -23,6 +23,9 @@ pub type Weave { pub readonly notes: List<Note>, next_id: Int }
 
 pub fn Weave.new() -> Weave { Weave { notes: [], next_id: 0 } }
 
+// Its ids go on from these, so that a new note or stripe is never mistaken for an old one.
+pub fn Weave.emptied(self) -> Weave { Weave { notes: [], next_id: @next_id } }
+
 pub spec fn Weave.has(self, id: Int, strike: Strike) -> Bool {
   any note in @notes { note.id == id and note.strike() == strike }
 }
