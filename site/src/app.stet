@@ -3,6 +3,7 @@ import widgets/toasts
 import ./keyboard
 import ./rules/audition
 import ./rules/duet { Duet }
+import ./rules/playback { Playback }
 import ./session
 import ./sound/speaker { Speaker, WebSpeaker }
 import ./spotlight
@@ -22,7 +23,9 @@ with Speaker = WebSpeaker {}
 claim never uses Duet.strike except [session.tap]
 claim never uses Duet.advance except [session.catch_up, audition.stripes_of]
 claim never uses session.perform except [session.tap, session.catch_up]
-claim never uses Speaker.strike except [session.perform]
+claim never uses Playback.advance except [session.catch_up_take]
+claim never uses session.perform_take except [session.catch_up_take]
+claim never uses Speaker.strike except [session.perform, session.perform_take]
 
 // Nor can one turn a note up or down, except as the mix says.
 claim never uses Speaker.set_gain except [spotlight.rebalance]

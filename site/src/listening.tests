@@ -12,8 +12,11 @@ pub FakeSpeaker is Speaker {
 }
 
 // For each note, how many milliseconds after the first it sounded, and its bar.
-pub fn heard() -> List<(Int, Int)> {
-  calls = Speaker.strike.calls
+pub fn heard() -> List<(Int, Int)> { heard_after(0) }
+
+// The same, without this many of the first notes.
+pub fn heard_after(count: Int) -> List<(Int, Int)> {
+  calls = Speaker.strike.calls[count..]
   calls.map(call => (call.args.at - calls[0].args.at, Int(call.args.bar)))
 }
 

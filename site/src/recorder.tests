@@ -2,7 +2,7 @@ import test_tabs { css, open_tab, wait }
 import ./listening { FakeSpeaker, heard }
 import ./reading { speed }
 import ./sound/speaker { Speaker }
-import ./taking { listed, play_three_taps, record_waterhole, sizes, start_recording }
+import ./taking { hear_out, listed, play_three_taps, record_waterhole, sizes, start_recording }
 
 with test_tabs, Speaker = FakeSpeaker {}
 
@@ -72,4 +72,9 @@ test "recording ends by itself after a minute, and the duet doesn't miss a note"
   wait(1s)
   expect tab.is_visible("Record") and sizes(tab) == ["477 notes, 59.5 seconds"]
   expect heard().map(note => note.0) == List.filled_by(486, i => 125 * i)
+
+  bars = heard().map(note => note.1)
+  tab.click("Double speed")
+  played = hear_out(tab, "Take 1")
+  expect played == List.filled_by(477, i => (125 * i / 2, bars[i])) and played[476].0 == 29_750
 }

@@ -4,9 +4,10 @@ import ./recorder
 import ./rules/duet as duets { Duet, Hold }
 import ./rules/hands as fingers { Finger, Hands }
 import ./rules/notes { Bar, Note, Strike }
+import ./rules/playback as playing_back { Pace, Playback }
 import ./rules/stripes as striping
 import ./rules/tunes { Pulse, Tune }
-import ./shelf
+import ./shelf { Listed }
 import ./sound/speaker { Speaker }
 import ./spotlight
 
@@ -20,21 +21,31 @@ pub var is_hands_free = false
 pub var is_writing = false
 pub var has_sound = true
 
-// What the speaker's clock reads at the duet's `now`. A pause can put this slightly in the future.
+// While she listens to a take, it plays in place of the duet.
+pub var chosen_take: Listed? = none
+pub var playback: Playback? = none
+pub var pace = Pace.as_played
+pub live is_listening = @playback is not none
+
+// What the speaker's clock reads at `now`. A pause can put this slightly in the future.
 var updated_at = 0
 
 // The bars that she has just struck, which are to go into her part.
 var unwritten = List<(Pulse, Bar)>()
 
 // The duet changes in every frame, so this keeps the stripes from being gathered as often.
-live woven = @duet.woven
+pub live woven = @playback?.woven else @duet.woven
+pub live now = @playback?.now else @duet.now
 pub live stripes = striping.gather(@woven)
-pub live sounding = striping.sounding(@stripes, @duet.now)
+pub live sounding = striping.sounding(@stripes, @now)
 
 pub fn play() {
   if @is_playing { return }
   @has_sound = Speaker.switch_on()
-  @updated_at = max(@updated_at, speaker.clock_ms())
+
+  // A take's next note may be due at once, so the speaker needs time to be given it.
+  notice_ms = if @is_listening { duets.lookahead_ms } else { 0 }
+  @updated_at = max(@updated_at, speaker.clock_ms() + notice_ms)
   @is_playing = true
   @has_begun = true
 }
@@ -48,19 +59,60 @@ pub fn demonstrate() {
 
 pub fn pause() {
   @is_playing = false
-  @updated_at += @duet.come_to_rest()
+  @updated_at += if edit @playback is some(under_way) {
+    under_way.come_to_rest()
+  } else {
+    @duet.come_to_rest()
+  }
+
   lift_all()
   recorder.pause()
 }
 
 pub fn toggle_playing() {
-  if @is_playing { pause() } else { play() }
+  if @is_playing { return pause() }
+  if @playback?.is_over() == true { rewind() }
+  play()
+}
+
+pub fn listen_to(entry: Listed) {
+  cue(entry)
+  play()
+}
+
+// Pauses at the start of a take.
+fn cue(entry: Listed) {
+  leave_take()
+  pause()
+  @chosen_take = entry
+  @playback = Playback(entry.music, @pace, @duet.woven)
+  @has_begun = true
+}
+
+fn rewind() {
+  if copy @chosen_take is some(entry) { cue(entry) }
+}
+
+pub fn set_pace(wanted: Pace) {
+  if wanted == @pace { return }
+  @pace = wanted
+  if not @is_listening { return }
+  rewind()
+  play()
+}
+
+pub fn leave_take() {
+  left = replace(edit @playback, none) else return
+  @chosen_take = none
+  @duet.reopen(left.woven)
+  pause()
 }
 
 pub fn toggle_recording() {
   if recorder.is_recording {
     recorder.stop()
   } else if shelf.check_room() {
+    leave_take()
     play()
     recorder.start(@duet.woven.notes.map(note => as_heard(note)))
   }
@@ -84,6 +136,7 @@ pub fn tap(hold: Hold) {
   // The only other note that it can sound is one that has just fallen due.
   claim last Duet.advance returned due and perform.calls.size == (if due is none { 1 } else { 2 })
 
+  leave_take()
   play()
   catch_up()
   bar = if hold is :bar(chosen) { chosen } else { library.tune.your_bar(@duet.beat.number) }
@@ -116,7 +169,14 @@ pub fn toggle_writing() { @is_writing = not @is_writing }
 
 pub fn toggle_hands_free() {
   @is_hands_free = not @is_hands_free
-  if @is_hands_free { play() }
+  if @is_hands_free and not @is_listening { play() }
+}
+
+// Returns how long it has been since the last reading.
+fn read_clock() -> Int {
+  elapsed = max(0, speaker.clock_ms() - @updated_at)
+  @updated_at += elapsed
+  elapsed
 }
 
 fn catch_up() {
@@ -127,8 +187,7 @@ fn catch_up() {
     none => perform never called
   }
 
-  elapsed = max(0, speaker.clock_ms() - @updated_at)
-  @updated_at += elapsed
+  elapsed = read_clock()
   resting: Hold = if @is_hands_free { :part } else { :nothing }
   if @duet.advance(elapsed, library.tune, @hands.held(@duet.now) else resting) is some(id) {
     perform(id)
@@ -156,6 +215,28 @@ fn perform(id: Int) {
   }
 }
 
+fn catch_up_take() {
+  elapsed = read_clock()
+  due = if edit @playback is some(under_way) { under_way.advance(elapsed) } else { return }
+  perform_take(due, @updated_at - @now)
+  if @playback?.is_over() == true { pause() }
+}
+
+// `start` is what the speaker's clock reads at the take's first note, had there been no pause.
+fn perform_take(due: [Note], start: Int) {
+  // Whatever is highlighted, each note is struck once, in order, on its own bar and at its own
+  // time.
+  claim Speaker.strike.calls.size == due.size
+  claim before Speaker.strike(id, bar, at, _) {
+    due.get(Speaker.strike.calls.size) is some(note)
+      and id == note.id
+      and bar == note.bar
+      and at == start + note.at
+  }
+
+  for note in due { spotlight.strike(note, start + note.at) }
+}
+
 // One of the duet's notes, timed by the speaker's clock.
 fn as_heard(note: Note) -> Strike {
   Strike { at: @updated_at + note.at - @duet.now, bar: note.bar, player: note.player }
@@ -173,8 +254,15 @@ task keep_time {
 
   loop {
     _ = await Window.next_frame()
-    catch_up()
+    if @is_listening { catch_up_take() } else { catch_up() }
   }
+}
+
+// It may have been deleted in another tab.
+task leave_deleted_take {
+  run while @chosen_take is some(chosen) and not shelf.listed.any(entry => entry.id == chosen.id)
+
+  leave_take()
 }
 
 // A key that's let go in another window is never reported.

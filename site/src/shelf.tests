@@ -1,7 +1,7 @@
 import test_tabs { css, open_tab, wait }
 import ./listening { FakeSpeaker }
 import ./sound/speaker { Speaker }
-import ./taking { listed, record_tap }
+import ./taking { hear_out, listed, record_tap }
 
 with test_tabs, Speaker = FakeSpeaker {}
 
@@ -41,6 +41,7 @@ test "a deleted take's number isn't used again, and Undo brings it back" {
   tab.click("Undo")
   tab.reload()
   expect listed(tab) == first_names(3)
+  for bar, name in first_names(3) { expect hear_out(tab, name) == [(0, bar)] }
 }
 
 test "after ten seconds a deleted take is gone for good, and so is its number" {
@@ -84,7 +85,7 @@ test "she's told if a take can't be saved, and has it until she leaves" {
   record_tap(tab, "d")
   expect tab.has_text(css("[role=alert]"), "couldn't be saved")
   wait(1m)
-  expect listed(tab) == first_names(3)
+  expect listed(tab) == first_names(3) and hear_out(tab, "Take 2") == [(0, 1)]
   tab.reload()
   expect listed(tab) == first_names(1)
 }

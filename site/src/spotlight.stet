@@ -37,7 +37,7 @@ pub fn strike(note: Note, at: Int) {
   Speaker.strike(note.id, note.bar, at, mix.loudness_of(note, @highlight).gain)
 }
 
-live ringing = session.duet.woven.notes.filter(note => session.duet.now - note.at < timbre.ring_ms)
+live ringing = session.woven.notes.filter(note => session.now - note.at < timbre.ring_ms)
 live sounds = mix.balance(@ringing, @highlight)
 
 // A note that the speaker already has can still be highlighted, or be sorted into another stripe.

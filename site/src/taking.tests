@@ -1,5 +1,6 @@
 // Helpers that record takes on the page, and read back the list of them.
 import test_tabs { BrowserTab, css, open_tab, wait }
+import ./listening { heard, heard_after }
 
 pub fn listed(tab: BrowserTab) -> List<Text> { tab.texts(css(".takes li strong")) }
 
@@ -40,4 +41,25 @@ pub fn play_three_taps() -> BrowserTab {
 // Records a take of just one tap, and leaves the duet paused.
 pub fn record_tap(tab: BrowserTab, key: Str) {
   for pressed in ["r", key, "r", "p"] { tab.press(pressed) }
+}
+
+// The times and bars of the take that `play_three_taps` makes, if she stops it without pausing.
+pub const three_taps: List<(Int, Int)> = [(0, 7), (550, 8), (950, 0), (950, 2), (1000, 1)]
+
+// Presses a button that starts a take, and returns all that sounds until the page has paused.
+pub fn hear_out(tab: BrowserTab, target: Str) -> List<(Int, Int)> {
+  earlier = heard().size
+  tab.click(target)
+  wait_for_the_end(tab)
+  heard_after(earlier)
+}
+
+pub fn wait_for_the_end(tab: BrowserTab) {
+  expect tab.is_visible("Pause")
+  for _ in 0..130 {
+    wait(1s)
+    if tab.texts(css(".transport .primary")) == ["Play"] { return }
+  }
+
+  panic("no take is this long")
 }

@@ -129,6 +129,17 @@ pub fn Duet.come_to_rest(edit self) -> Int {
   skipped
 }
 
+// Opens afresh after the partner's last note, to take over from the hide that `earlier` was on.
+pub fn Duet.reopen(edit self, earlier: Weave) {
+  claim @woven.notes.is_empty() and @speed == old @speed and @is_speeding_up == old @is_speeding_up
+
+  is_next_played = @beat.end() <= @now + lookahead_ms
+  number = if is_next_played { @beat.number + 1 } else { @beat.number }
+  self = Duet(speed: @speed, is_speeding_up: @is_speeding_up)
+  @beat.number = number
+  @woven = earlier.emptied()
+}
+
 // Her own strike sounds just when she makes it, and is never moved onto the offbeat.
 pub fn Duet.strike(edit self, bar: Bar) -> ignorable Int {
   claim @woven.has(result, Strike { at: old @now, bar, player: :you }) and @now == old @now

@@ -18,7 +18,7 @@ const beats_ahead = 4
 const preview_margin_ms = 400
 
 pub view Hide() {
-  live drift = shapes.now_x - shapes.x_of(session.duet.now)
+  live drift = shapes.now_x - shapes.x_of(session.now)
 
   <svg
     class="hide"
@@ -37,7 +37,7 @@ pub view Hide() {
       height={shapes.height}
     />
     <line class="now" x1={shapes.now_x} x2={shapes.now_x} y2={shapes.height}/>
-    <g class="cues" transform="translate({@drift} 0)"><Cues/></g>
+    if not session.is_listening { <g class="cues" transform="translate({@drift} 0)"><Cues/></g> }
   </svg>
 }
 

@@ -13,12 +13,18 @@ pub view TunePicker() {
       <Button
         class="small"
         aria-pressed={offer.entry == library.chosen}
-        on.press={library.choose(offer.entry)}
+        on.press={
+          session.leave_take()
+          library.choose(offer.entry)
+        }
       >
         {offer.name}
       </Button>
     }
-    <Button class="small" on.press={library.invent()}>
+    <Button class="small" on.press={
+      session.leave_take()
+      library.invent()
+    }>
       <Icon name={icons.dices}/>"Invent a tune"
     </Button>
   </div>

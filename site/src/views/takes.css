@@ -7,6 +7,10 @@
   background: var(--panel);
 }
 
+.deck, .paces { display: flex; flex-wrap: wrap; gap: 0.4rem }
+.deck { column-gap: 1rem }
+.paces [aria-pressed="true"] { color: var(--ink); background: var(--hide) }
+
 ul {
   display: grid;
   grid-template-columns: repeat(auto-fill, minmax(min(21rem, 100%), 1fr));
@@ -20,6 +24,7 @@ ul {
 ul:has(li) { margin-top: 0.9rem }
 
 li {
+  position: relative;
   display: flex;
   align-items: center;
   gap: 0.25rem;
@@ -28,6 +33,23 @@ li {
   border-radius: 12px;
   background: var(--night);
 }
+
+.listen {
+  display: grid;
+  flex: 1;
+  justify-content: start;
+  gap: 0;
+  height: auto;
+  padding: 0.3rem 0.6rem 0.4rem;
+  color: inherit;
+  text-align: start;
+}
+
+.listen strong { font: 600 1.05rem var(--font-heading) }
+.listen small { color: var(--muted-foreground); font-weight: 400 }
+.listen[aria-pressed="true"] { color: var(--gold); background: none }
+li:has(progress) { box-shadow: 0 0 0 1px var(--gold) }
+progress { position: absolute; bottom: 3px; left: 0.85rem; width: calc(100% - 1.7rem); height: 3px }
 
 .take-badge {
   position: absolute;

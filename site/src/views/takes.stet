@@ -1,7 +1,13 @@
 // Her takes, and what the page is doing with one.
 import icons { Icon }
 import ../recorder
+import ../rules/playback { Pace }
+import ../session
 import ../shelf { Listed }
+import ./button { Button }
+
+live length_ms = session.playback?.length_ms() else 0
+live heard_ms = max(0, session.now)
 
 pub view Takes() {
   <section class="takes" aria-labelledby="takes-title">
@@ -10,6 +16,7 @@ pub view Takes() {
         <h2 id="takes-title">"Your takes"</h2>
         <p>"Record what your hands can manage, and hear it back twice as fast."</p>
       </hgroup>
+      if not shelf.listed.is_empty() { <Deck/> }
     </header>
     <ul tabindex="-1">
       for entry in shelf.listed { <Row entry={entry}/> }
@@ -17,16 +24,42 @@ pub view Takes() {
   </section>
 }
 
+view Deck() {
+  <div class="deck">
+    <div class="paces" role="group" aria-label="Pace">
+      for pace in Pace.all {
+        <Button class="small" aria-pressed={pace == session.pace} on.press={session.set_pace(pace)}>
+          {pace.label}
+        </Button>
+      }
+    </div>
+    <Button class="small" disabled={not session.is_listening} on.press={session.leave_take()}>
+      "Back to playing"
+    </Button>
+  </div>
+}
+
 view Row(entry: Listed) {
+  live is_chosen = session.chosen_take?.id == entry.id
+
   <li>
-    <strong>{entry.name}</strong>
-    <small>
-      "{entry.music.strikes.size.with_noun("note", "notes")}, "
-      "{seconds(entry.music.length_ms())} seconds"
-    </small>
+    <Button
+      class="ghost listen"
+      aria-label={entry.name}
+      aria-describedby="size-{entry.id}"
+      aria-pressed={@is_chosen}
+      on.press={session.listen_to(entry)}
+    >
+      <strong>{entry.name}</strong>
+      <small id="size-{entry.id}">
+        "{entry.music.strikes.size.with_noun("note", "notes")}, "
+        "{seconds(entry.music.length_ms())} seconds"
+      </small>
+    </Button>
     <button class="ghost icon" aria-label="Delete {entry.name}" on.click={shelf.delete(entry.id)}>
       <Icon name={icons.trash_2}/>
     </button>
+    if @is_chosen { <progress aria-label="How far along" max={max(1, @length_ms)} value={@heard_ms}/> }
   </li>
 }
 
@@ -34,6 +67,10 @@ view Row(entry: Listed) {
 pub view TakeBadge() {
   if recorder.is_recording {
     <p class="take-badge recording" role="timer">"Recording, {recorder.elapsed_ms / 1000} s"</p>
+  } else if session.chosen_take is some(entry) {
+    <p class="take-badge" role="timer">
+      "{entry.name}, {seconds(@heard_ms)} of {seconds(@length_ms)} s"
+    </p>
   }
 }
 

@@ -7,7 +7,7 @@ import ../session
 
 const glow_ms = 400
 
-live glowing = session.duet.woven.notes.filter(note => 0 <= session.duet.now - note.at < glow_ms)
+live glowing = session.woven.notes.filter(note => 0 <= session.now - note.at < glow_ms)
 live suggested = library.tune.your_bar(session.duet.beat_to_answer())
 
 pub view Xylophone() {
@@ -19,7 +19,7 @@ pub view Xylophone() {
 view Log(bar: Bar) {
   <Playable hold={:bar(bar)} class="log" aria-label="Bar {bar + 1}" style.height="{100 - 3 * bar}%">
     <span class="letter">{keyboard.letter(bar)}</span>
-    if bar == @suggested { <span class="suggested"></span> }
+    if bar == @suggested and not session.is_listening { <span class="suggested"></span> }
     for note in @glowing {
       if note.bar == bar { <span class="glow {note.player.name}"></span> }
     }
@@ -37,7 +37,9 @@ pub view Pad() {
       "Hold it to keep going."
     </span>
     <span class="timing">
-      if session.is_hands_free {
+      if session.is_listening {
+        "A tap ends the take"
+      } else if session.is_hands_free {
         "Being played for you"
       } else {
         {verdict(session.duet.timing, session.duet.streak)}

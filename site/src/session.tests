@@ -1,0 +1,140 @@
+// Listening back to a take, and leaving it.
+import sim { always }
+import test_tabs { BrowserTab, css, wait }
+import ./listening { FakeSpeaker, heard, heard_after }
+import ./reading { dots_by_stripe, score, speed, stripe_names }
+import ./sound/speaker { Speaker }
+import ./taking { hear_out, play_three_taps, record_waterhole, sizes, three_taps, wait_for_the_end }
+
+with test_tabs, Speaker = FakeSpeaker {}
+
+const waterhole = [7, 1, 1, 8, 2, 2, 9, 1, 8, 7, 0, 0, 7, 1, 1, 8, 2, 2, 7, 1, 6, 6, 0, 0]
+
+fn two_rounds(gap_ms: Int) -> List<(Int, Int)> {
+  List.filled_by(48, i => (gap_ms * i, waterhole[i % 24]))
+}
+
+fn record_three_taps() -> BrowserTab {
+  tab = play_three_taps()
+  tab.click("Stop recording")
+  tab
+}
+
+fn badge(tab: BrowserTab) -> List<Text> { tab.texts(css("[role=timer]")) }
+
+fn notes_on_hide(tab: BrowserTab) -> Int { tab.count(css(".stripe .dot")) }
+
+test "a take that's one stripe as played has two phantoms at double speed" {
+  set_time_limit(180s)
+  tab = record_waterhole()
+  is_one_stripe = css(".stripe:nth-of-type(2), .phantom")
+  always(
+    () => tab.count(is_one_stripe) == 0,
+    () => { expect hear_out(tab, "Take 1") == two_rounds(300) },
+  )
+  expect stripe_names(tab) == ["Single stripe"]
+
+  earlier = heard().size
+  tab.click("Double speed")
+  wait(2300ms)
+  always(() => tab.count(css(".choice .phantom")) == 2, () => wait_for_the_end(tab))
+  expect heard_after(earlier) == two_rounds(150)
+
+  tab.click("Half speed")
+  always(() => tab.count(is_one_stripe) == 0, () => wait_for_the_end(tab))
+  expect heard_after(earlier + 48) == two_rounds(600)
+  expect speed(tab) == "200" and score(tab) == "711822918700711822716600"
+}
+
+test "her taps come back in order and by the right player, at each pace" {
+  tab = record_three_taps()
+  tab.click("You")
+  expect hear_out(tab, "Take 1") == three_taps
+  expect Speaker.strike.calls[6..].map(call => call.args.gain) == [0.09, 1.0, 1.0, 1.0, 0.09]
+  expect hear_out(tab, "Half speed") == [(0, 7), (1100, 8), (1900, 0), (1900, 2), (2000, 1)]
+  expect hear_out(tab, "Double speed") == [(0, 7), (275, 8), (475, 0), (475, 2), (500, 1)]
+  expect hear_out(tab, "As played") == three_taps
+  expect hear_out(tab, "Play") == three_taps and notes_on_hide(tab) == 5
+}
+
+test "pausing, or choosing a take, ends a recording with the note that still sounds" {
+  tab = play_three_taps()
+  tab.click("Pause")
+  expect hear_out(tab, "Take 1") == three_taps + [(2000, 2)]
+
+  tab.click("Record")
+  wait(450ms)
+  tab.click("Take 1")
+  expect sizes(tab)[1] == "1 note, 0.0 seconds"
+}
+
+test "a take starts on an empty hide within half a second, and shows how far along it is" {
+  tab = record_three_taps()
+  expect tab.count(css(".cues .dot")) > 0 and tab.has_text(css(".coach"), "Raise the speed")
+  tab.click("Take 1")
+  expect notes_on_hide(tab) == 0 and badge(tab) == ["Take 1, 0.0 of 1.0 s"]
+  wait(700ms)
+  expect Speaker.strike.calls[6].args.at - Speaker.strike.calls[0].args.at == 2350 + 300 - 400
+  expect badge(tab) == ["Take 1, 0.4 of 1.0 s"]
+    and tab.attribute("Take 1", "aria-pressed") == "true"
+  expect tab.count(css(".cues .dot")) == 0 and tab.has_text(css(".coach"), "No phantom just now")
+  wait_for_the_end(tab)
+  expect badge(tab) == ["Take 1, 1.0 of 1.0 s"] and tab.has_text(css(".coach"), "Press Play")
+  expect dots_by_stripe(tab).flat_map(dots => dots).sorted()
+    == ["0,118", "132,85", "228,283", "228,349", "240,316"]
+}
+
+test "Play my part for me doesn't start a take that's paused" {
+  tab = record_three_taps()
+  tab.click("Take 1")
+  tab.click("Pause")
+  tab.click("Play my part for me")
+  wait(1s)
+  expect heard().size == 6
+}
+
+test "each way of leaving a take returns to the duet, paused where it was, with an empty hide" {
+  tab = record_three_taps()
+  tab.click("Take 1")
+  wait(600ms)
+  expect notes_on_hide(tab) == 1
+  way = each("Back to playing", "Waterhole", "Invent a tune", "Delete Take 1")
+  tab.click(way)
+  wait(2s)
+  expect notes_on_hide(tab) == 0 and badge(tab).is_empty() and heard().size == 7
+
+  tab.click("Play")
+  wait(600ms)
+  expect heard_after(7) == [(0, tab.value("Partner's note 4").to_int() else -1)]
+}
+
+test "Record leaves a take, and records just the duet" {
+  tab = record_three_taps()
+  tab.click("Take 1")
+  wait(800ms)
+  tab.press("r")
+  wait(1600ms)
+  tab.press("r")
+  expect hear_out(tab, "Take 2") == [(0, 9), (1000, 8)]
+}
+
+test "listening changes no tune or speed, and a bar that she strikes brings her partner back" {
+  set_time_limit(180s)
+  tab = record_waterhole()
+  tab.click("Pause")
+  for target in ["Gallop", "Write the bars I strike into my part", "Speed up as I play"] {
+    tab.click(target)
+  }
+
+  expect hear_out(tab, "Take 1") == two_rounds(300)
+  expect speed(tab) == "200" and score(tab) == "006117280091182722711607"
+
+  tab.click("Play")
+  wait(3s)
+  earlier = heard().size
+  tab.press("d")
+  expect notes_on_hide(tab) == 1 and tab.count(css(".stripe .dot.you")) == 1
+  wait(950ms)
+  expect heard_after(earlier)[..3] == [(0, 2), (300, 0), (592, 0)]
+  expect sizes(tab) == ["48 notes, 14.1 seconds"]
+}
