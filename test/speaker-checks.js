@@ -376,4 +376,45 @@ await check("the page says so just while its sound is held back, and a tap wakes
   expectLoudness(1, second.loudness, "the partner's second note");
 });
 
+// Records the first eight notes, and lets them die away by 2400 ms. Every page has the same storage,
+// so this returns the new take's name.
+let takesMade = 0;
+async function recordEightNotes(page) {
+  await page.click("Record");
+  await playBothParts(page);
+  await page.wait(1200);
+  await page.click("Pause");
+  await page.wait(1200);
+  return `Take ${++takesMade}`;
+}
+
+await check("a take is as even at double speed as when it was played", async () => {
+  const wave = await record(5000, async page => {
+    const name = await recordEightNotes(page);
+    await page.click("Double speed");
+    await page.click(name);
+    await page.wait(1600);
+  });
+
+  expectEvenRun(part(wave, 0, 2400), 0, 8, "while recording");
+  const due = waterhole.slice(0, 8).map((bar, i) => ({ ms: 300 + 60 * i, bar }));
+  const found = findNotes(part(wave, 2400, 5000), due);
+  for (const [i, note] of found.entries()) {
+    expectLoudness(1, note.loudness, `note ${i}`);
+    if (i > 0) expectWithin(59, 61, note.ms - found[i - 1].ms, `the gap before note ${i}`);
+  }
+});
+
+await check("when she strikes a bar during a take, its waiting note never sounds", async () => {
+  const wave = await record(5000, async page => {
+    await page.click(await recordEightNotes(page));
+    await page.wait(368);
+    await strikeAlone(page, 4);
+    await page.wait(800);
+  });
+
+  const found = findNotes(part(wave, 2400, 5000), [{ ms: 300, bar: 7 }, { ms: 368, bar: 4 }]);
+  for (const [i, note] of found.entries()) expectLoudness(1, note.loudness, `note ${i}`);
+});
+
 await fetch("report", { method: "POST", body: JSON.stringify(results) });

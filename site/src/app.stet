@@ -30,6 +30,9 @@ claim never uses Speaker.strike except [session.perform, session.perform_take]
 // Nor can one turn a note up or down, except as the mix says.
 claim never uses Speaker.set_gain except [spotlight.rebalance]
 
+// Nor can one silence a note, except by leaving a take.
+claim never uses Speaker.withdraw except [session.leave_take]
+
 view Page() {
   <main class="dark" on.keydown={keyboard.key_down(event)} on.keyup={keyboard.key_up(event)}>
     <header><h1>"Melodies in the Stripes"</h1><TunePicker/></header>

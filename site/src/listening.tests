@@ -9,6 +9,7 @@ pub FakeSpeaker is Speaker {
   fn is_held_back(self) -> Bool { false }
   fn strike(self, _id: Int, _bar: Bar, _at: Int, _gain: F64) {}
   fn set_gain(self, _id: Int, _gain: F64) {}
+  fn withdraw(self, _id: Int) {}
 }
 
 // For each note, how many milliseconds after the first it sounded, and its bar.

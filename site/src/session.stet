@@ -101,8 +101,13 @@ pub fn set_pace(wanted: Pace) {
   play()
 }
 
+// Its notes that are waiting are withdrawn, so that they don't sound over what comes next.
 pub fn leave_take() {
   left = replace(edit @playback, none) else return
+  for note in left.woven.notes {
+    if note.at > left.now { Speaker.withdraw(note.id) }
+  }
+
   @chosen_take = none
   @duet.reopen(left.woven)
   pause()

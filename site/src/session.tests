@@ -113,6 +113,10 @@ test "Record leaves a take, and records just the duet" {
   tab.click("Take 1")
   wait(800ms)
   tab.press("r")
+
+  // The take's second note was waiting, and doesn't sound.
+  expect heard().size == 8
+  expect Speaker.withdraw.calls.map(call => call.args.id) == [Speaker.strike.calls[7].args.id]
   wait(1600ms)
   tab.press("r")
   expect hear_out(tab, "Take 2") == [(0, 9), (1000, 8)]

@@ -15,6 +15,9 @@ pub port Speaker {
 
   // Changes the loudness of a note that's ringing or waiting to sound.
   set_gain(id: Int, gain: F64)
+
+  // Keeps a note from sounding, unless it has begun.
+  withdraw(id: Int)
 }
 
 const master_gain = 0.7
@@ -28,10 +31,10 @@ const silence_ms = 1500
 // A tap waits this long for the sound to start, which on a phone is when her finger lifts.
 const longest_wait = 200ms
 
-// This is more notes than can be ringing at once.
-const voices_kept = 64
+// A note has died away by this long after its time, even if it had to wait for the sound to start.
+const voice_life_ms = 2 * timbre.ring_ms
 
-data Voice { id: Int, volume: GainNode }
+data Voice { id: Int, at: Int, source: AudioBufferSourceNode, volume: GainNode }
 
 type Rig {
   context: AudioContext,
@@ -68,6 +71,12 @@ pub WebSpeaker is Speaker {
     ready = speaker.rig else return
     voice = ready.voices.last_where(other => other.id == id) else return
     voice.volume.gain.set_target_at_time(gain, ready.context.current_time, gain_glide_seconds)
+  }
+
+  fn withdraw(self, id: Int) {
+    ready = speaker.rig else return
+    voice = ready.voices.last_where(other => other.id == id) else return
+    if voice.at > clock_ms() { voice.source.stop() }
   }
 }
 
@@ -122,8 +131,8 @@ fn Rig.strike(edit self, id: Int, bar: Bar, at: Int, gain: F64) {
   volume.connect(@output)
   source.start(if is_timed { @audio_time(at) } else { @open_at })
   if is_stopped { drop_unless_started(source, @context) }
-  @voices.push(Voice { id, volume })
-  if @voices.size > voices_kept { _ = @voices.remove(0) }
+  @voices.retain(voice => at - voice.at < voice_life_ms)
+  @voices.push(Voice { id, at, source, volume })
 }
 
 action drop_unless_started(source: AudioBufferSourceNode, context: AudioContext) {

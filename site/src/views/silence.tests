@@ -14,6 +14,7 @@ ShySpeaker is Speaker {
   fn is_held_back(self) -> Bool { @tries_needed > 0 }
   fn strike(self, _id: Int, _bar: Bar, _at: Int, _gain: F64) {}
   fn set_gain(self, _id: Int, _gain: F64) {}
+  fn withdraw(self, _id: Int) {}
 }
 
 const words = "No sound yet. Lift your finger, then tap once."
