@@ -96,9 +96,12 @@ fn rewind() {
 pub fn set_pace(wanted: Pace) {
   if wanted == @pace { return }
   @pace = wanted
-  if not @is_listening { return }
+  under_way = @playback else return
+
+  // A shared take stays silent until she presses Play.
+  has_started = @is_playing or under_way.has_begun()
   rewind()
-  play()
+  if has_started { play() }
 }
 
 // Its notes that are waiting are withdrawn, so that they don't sound over what comes next.
@@ -261,6 +264,12 @@ task keep_time {
     _ = await Window.next_frame()
     if @is_listening { catch_up_take() } else { catch_up() }
   }
+}
+
+task cue_shared_take {
+  restart on shelf.shared
+
+  if shelf.shared is some(entry) { cue(entry) }
 }
 
 // It may have been deleted in another tab.

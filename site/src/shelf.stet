@@ -1,8 +1,11 @@
-// Her takes, which this browser keeps.
+// Her takes, which this browser keeps, and the links that share them.
+import browser
 import json { Json }
 import page
+import router
 import storage
 import widgets/toasts
+import ./rules/links
 import ./rules/takes { Take }
 
 const most_kept = 20
@@ -19,10 +22,15 @@ live kept = storage.records<Kept>("takes")
 // This outlasts the take that had it. It's no loss if only this can't be saved.
 live last_number = storage.slot("last_take_number", 0, shows_notice: false)
 
-pub live listed = @kept.all
+live own = @kept.all
   .map((id, hers) => (hers.number, Listed { id, name: hers.name(), music: hers.music }))
   .sorted_by(((number, _)) => number)
   .map(((_, entry)) => entry)
+
+// The take in the link that opened the page, which isn't kept.
+pub var shared: Listed? = none
+
+pub live listed = if @shared is some(entry) { [entry] + @own } else { @own }
 
 // Tells her if there isn't room for another.
 pub fn check_room() -> Bool {
@@ -48,4 +56,27 @@ pub action delete(id: Text) {
   deleted = copy @kept.all.get(id) else return
   @kept.remove(id)
   if await toasts.show_with_button("Deleted {deleted.name()}.", "Undo") { @kept.set(id, deleted) }
+}
+
+task open_link {
+  code = router.query("take") else return
+  if links.read(code) is some(music) {
+    @shared = Listed { id: "shared", name: "Shared take", music }
+  } else {
+    toasts.show(
+      "The take in that link couldn't be read. It may have been cut short.",
+      kind: :warning,
+    )
+  }
+}
+
+pub action copy_link(entry: Listed) {
+  skip if running
+
+  link = "{window.location.origin}{window.location.pathname}?take={links.write(entry.music)}"
+  if await Clipboard.write(link) {
+    toasts.show("Copied a link to {entry.name}.", kind: :success)
+  } else {
+    toasts.show("This browser wouldn't copy the link. It's {link}", kind: :warning, duration: 0s)
+  }
 }

@@ -1,7 +1,7 @@
 import test_tabs { css, open_tab, wait }
-import ./listening { FakeSpeaker }
+import ./listening { FakeSpeaker, heard }
 import ./sound/speaker { Speaker }
-import ./taking { hear_out, listed, record_tap }
+import ./taking { hear_out, listed, play_three_taps, record_tap, three_taps }
 
 with test_tabs, Speaker = FakeSpeaker {}
 
@@ -97,4 +97,39 @@ test "a take that couldn't be saved isn't lost when another tab saves one" {
   tab.set_storage_full(false)
   record_tap(other, "s")
   expect listed(tab).size == 2
+}
+
+fn link_to_three_taps() -> Text {
+  tab = play_three_taps()
+  tab.click("Stop recording")
+  tab.click("Pause")
+  tab.click("Copy a link to Take 1")
+  "/?{(tab.copied() else "").cut('?').1 else ""}"
+}
+
+test "a link opens as a shared take, which waits for Play and isn't kept" {
+  link = link_to_three_taps()
+  tab = open_tab("/", browser: "friend")
+  record_tap(tab, "g")
+  earlier = heard().size
+  tab.visit(link)
+  expect listed(tab) == ["Shared take", "Take 1"]
+  expect tab.attribute("Shared take", "aria-pressed") == "true"
+  for pace in ["Half speed", "As played"] { tab.click(pace) }
+
+  wait(2s)
+  expect heard().size == earlier and hear_out(tab, "Play") == three_taps
+
+  tab.visit("/")
+  expect listed(tab) == ["Take 1"] and hear_out(tab, "Take 1") == [(0, 4)]
+  record_tap(tab, "g")
+  expect listed(tab) == first_names(2)
+}
+
+test "a link that's cut short gets a warning, and the page opens as usual" {
+  link = link_to_three_taps()
+  tab = open_tab(link.first_bytes(link.size - each(1, 5, 6, 26, 27)), browser: "friend")
+  expect tab.has_text(css(".toast[data-kind=warning]"), "couldn't be read")
+  expect listed(tab).is_empty() and tab.is_visible("Start slowly")
+  expect tab.attribute("Waterhole", "aria-pressed") == "true"
 }

@@ -56,9 +56,14 @@ view Row(entry: Listed) {
         "{seconds(entry.music.length_ms())} seconds"
       </small>
     </Button>
-    <button class="ghost icon" aria-label="Delete {entry.name}" on.click={shelf.delete(entry.id)}>
-      <Icon name={icons.trash_2}/>
+    <button class="ghost small" aria-label="Copy a link to {entry.name}" on.click={shelf.copy_link(entry)}>
+      <Icon name={icons.link}/>"Copy a link"
     </button>
+    if entry.id != shelf.shared?.id {
+      <button class="ghost icon" aria-label="Delete {entry.name}" on.click={shelf.delete(entry.id)}>
+        <Icon name={icons.trash_2}/>
+      </button>
+    }
     if @is_chosen { <progress aria-label="How far along" max={max(1, @length_ms)} value={@heard_ms}/> }
   </li>
 }
