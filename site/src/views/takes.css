@@ -7,6 +7,14 @@
   background: var(--panel);
 }
 
+header {
+  display: flex;
+  flex-wrap: wrap;
+  align-items: center;
+  justify-content: space-between;
+  gap: 0.6rem 1rem;
+}
+
 .deck, .paces { display: flex; flex-wrap: wrap; gap: 0.4rem }
 .deck { column-gap: 1rem }
 .paces [aria-pressed="true"] { color: var(--ink); background: var(--hide) }
@@ -65,3 +73,8 @@ progress { position: absolute; bottom: 3px; left: 0.85rem; width: calc(100% - 1.
 }
 
 .recording { background: var(--recording) }
+
+@media (max-width: 52rem) {
+  /* The hide is small here, so this keeps clear of its highest notes. */
+  .take-badge { top: -0.45rem; padding: 0 0.6rem; font-size: 0.8rem; line-height: 1.25rem }
+}

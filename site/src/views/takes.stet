@@ -56,7 +56,11 @@ view Row(entry: Listed) {
         "{seconds(entry.music.length_ms())} seconds"
       </small>
     </Button>
-    <button class="ghost small" aria-label="Copy a link to {entry.name}" on.click={shelf.copy_link(entry)}>
+    <button
+      class="ghost small"
+      aria-label="Copy a link to {entry.name}"
+      on.click={shelf.copy_link(entry)}
+    >
       <Icon name={icons.link}/>"Copy a link"
     </button>
     if entry.id != shelf.shared?.id {
@@ -64,7 +68,9 @@ view Row(entry: Listed) {
         <Icon name={icons.trash_2}/>
       </button>
     }
-    if @is_chosen { <progress aria-label="How far along" max={max(1, @length_ms)} value={@heard_ms}/> }
+    if @is_chosen {
+      <progress aria-label="How far along" max={max(1, @length_ms)} value={@heard_ms}/>
+    }
   </li>
 }
 

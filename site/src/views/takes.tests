@@ -1,0 +1,52 @@
+import test_tabs { BoundingBox, BrowserTab, css, open_blank_tab, wait }
+import ../listening { FakeSpeaker }
+import ../reading { is_whole }
+import ../sound/speaker { Speaker }
+import ../taking { listed, record_tap }
+
+with test_tabs, Speaker = FakeSpeaker {}
+
+fn open_phone() -> BrowserTab {
+  tab = open_blank_tab()
+  tab.add_touch_screen()
+
+  // This is tall enough that no touch scrolls the page.
+  tab.resize(390, 1400)
+  tab.visit("/")
+  tab.set_frame_rate(20)
+  tab
+}
+
+fn instrument(tab: BrowserTab) -> List<BoundingBox> { tab.bounding_boxes(css(".pad, .log")) }
+
+test "on a phone the controls can be read whole, and recording doesn't move the instrument" {
+  set_time_limit(120s)
+  tab = open_phone()
+  at_first = instrument(tab)
+  for _ in 0..3 {
+    tab.tap("Record")
+    wait(1100ms)
+    expect instrument(tab) == at_first and is_whole(tab, "Stop recording", 390.0)
+    tab.tap("Stop recording")
+    expect instrument(tab) == at_first
+  }
+
+  tab.tap("Take 3")
+  expect instrument(tab) == at_first and not tab.overflows_horizontally(css("html"))
+  for label in [
+    "Invent a tune", "Record", "Half speed", "As played", "Double speed", "Back to playing",
+    "Take 3", "Copy a link to Take 3", "Delete Take 3",
+  ] {
+    expect is_whole(tab, label, 390.0)
+  }
+}
+
+test "one touch deletes one take, though the next moves under her finger" {
+  set_time_limit(120s)
+  tab = open_phone()
+  for key in ["a", "s", "d"] { record_tap(tab, key) }
+
+  tab.tap("Delete Take 1")
+  wait(1s)
+  expect listed(tab) == ["Take 2", "Take 3"]
+}
