@@ -1,8 +1,12 @@
-import test_tabs { css, open_tab, wait }
+import test_tabs { BrowserTab, css, open_tab, wait }
 import ./listening { FakeSpeaker, heard }
+import ./playing { Step, open_session, take_step }
 import ./reading { speed }
+import ./rules/playback { Pace }
 import ./sound/speaker { Speaker }
-import ./taking { hear_out, listed, play_three_taps, record_waterhole, sizes, start_recording }
+import ./taking {
+  hear_out, listed, play_three_taps, record_waterhole, sizes, start_recording, wait_for_the_end,
+}
 
 with test_tabs, Speaker = FakeSpeaker {}
 
@@ -77,4 +81,79 @@ test "recording ends by itself after a minute, and the duet doesn't miss a note"
   tab.click("Double speed")
   played = hear_out(tab, "Take 1")
   expect played == List.filled_by(477, i => (125 * i / 2, bars[i])) and played[476].0 == 29_750
+}
+
+type Steps = List<Step> where it.size <= 5
+
+// She's brought forward throughout, so a note's gain says whose it is.
+data Sounded { at: Int, bar: Int, gain: F64 }
+
+fn given_after(count: Int) -> List<Sounded> {
+  Speaker.strike.calls[count..].map(call => Sounded {
+    at: call.args.at,
+    bar: call.args.bar,
+    gain: call.args.gain,
+  })
+}
+
+// Returns the tab, paused, with all that it played and what a take of the steps should hold.
+fn play_through(
+  steps: Steps,
+  lead_ms: u8,
+  is_recorded: Bool,
+) -> (BrowserTab, List<Sounded>, List<Sounded>) {
+  opened = Clock.now()
+  earlier = heard().size
+  tab = open_session(browser: if is_recorded { "recorded" } else { "plain" })
+  tab.click("You")
+  wait(Duration.from_ms(300 + Int(lead_ms)))
+  began = (Clock.now() - opened).ms()
+  if is_recorded { tab.press("r") }
+  wait(500ms)
+
+  var until_pause: List<Sounded>? = none
+  for step in steps {
+    if until_pause is none and step.action is :pause_or_play | :leave_and_return {
+      until_pause = given_after(earlier)
+    }
+
+    take_step(tab, step)
+  }
+
+  if is_recorded and until_pause is none { tab.press("r") }
+  ended = (Clock.now() - opened).ms()
+  wanted = until_pause else given_after(earlier).filter(note => note.at <= ended)
+  wait(300ms)
+  tab.hide()
+  tab.show()
+
+  // The next run has to meet the frames at the same moments.
+  wait(opened + 1m - Clock.now())
+  (tab, given_after(earlier), wanted.filter(note => note.at > began).sorted_by(note => note.at))
+}
+
+test "any session sounds the same when it's recorded, and its take plays back what sounded" (
+  steps: Steps,
+  lead_ms: u8,
+  pace: Pace,
+) {
+  set_time_limit(120s)
+  (_, plain, _) = play_through(steps, lead_ms, false)
+  (tab, recorded, wanted) = play_through(steps, lead_ms, true)
+  expect recorded == plain
+
+  tab.reload()
+  tab.set_frame_rate(25)
+  tab.click("You")
+  tab.click(pace.label)
+  earlier = heard().size
+  tab.click("Take 1")
+  wait_for_the_end(tab)
+  played = given_after(earlier)
+  expect played.map(note => (note.bar, note.gain)) == wanted.map(note => (note.bar, note.gain))
+
+  stretch = if pace == :half { 2.0 } else if pace == :double { 0.5 } else { 1.0 }
+  for i, note in played {
+    expect (F64(note.at - played[0].at) - stretch * F64(wanted[i].at - wanted[0].at)).abs() < 1.0
+  }
 }

@@ -1,10 +1,12 @@
 // Listening back to a take, and leaving it.
 import sim { always }
 import test_tabs { BrowserTab, css, wait }
-import ./listening { FakeSpeaker, heard, heard_after }
+import ./listening { FakeSpeaker, heard, heard_after, latest_gains }
 import ./reading { dots_by_stripe, score, speed, stripe_names }
 import ./sound/speaker { Speaker }
-import ./taking { hear_out, play_three_taps, record_waterhole, sizes, three_taps, wait_for_the_end }
+import ./taking {
+  hear_out, play_three_taps, record_waterhole, sizes, start_recording, three_taps, wait_for_the_end,
+}
 
 with test_tabs, Speaker = FakeSpeaker {}
 
@@ -141,4 +143,54 @@ test "listening changes no tune or speed, and a bar that she strikes brings her 
   wait(950ms)
   expect heard_after(earlier)[..3] == [(0, 2), (300, 0), (592, 0)]
   expect sizes(tab) == ["48 notes, 14.1 seconds"]
+}
+
+test "phantoms come forward in a take as in the duet, and a pause loses no note" {
+  set_time_limit(180s)
+  tab = start_recording("Three foals", 480)
+  wait(3s)
+  tab.click("High phantom")
+  wait(6950ms)
+  tab.click("Stop recording")
+  expect sizes(tab) == ["77 notes, 9.5 seconds"]
+
+  bars = heard().map(note => note.1)
+  tab.press("escape")
+  tab.click("Take 1")
+  wait(3s)
+  expect stripe_names(tab) == ["High phantom", "Middle phantom", "Low phantom"]
+  expect latest_gains(heard().size - bars.size).all(((_, gain)) => gain == 0.6)
+
+  tab.click("Low phantom")
+  before_choice = heard().size
+  wait(2s)
+  tab.click("Pause")
+  before_pause = heard().size - bars.size
+  wait(10s)
+  expect heard().size - bars.size == before_pause
+  _ = hear_out(tab, "Play")
+  expect latest_gains(heard().size - before_choice)
+    .all(((bar, gain)) => gain == (if bar <= 1 { 1.0 } else { 0.09 }))
+
+  played = heard_after(bars.size)
+  expect played.map(note => note.1) == bars[..77]
+  for i in 1..77 {
+    expect (played[i].0 - played[i - 1].0 == 125) == (i != before_pause)
+  }
+}
+
+test "a highlight carries over from the duet to a take, and back" {
+  set_time_limit(120s)
+  tab = start_recording("Waterhole", 480)
+  wait(2s)
+  tab.click("High phantom")
+  tab.click("Stop recording")
+  _ = hear_out(tab, "Take 1")
+  expect latest_gains(8).all(((bar, gain)) => gain == (if bar > 4 { 1.0 } else { 0.09 }))
+
+  tab.click("Low phantom")
+  tab.click("Back to playing")
+  tab.click("Play")
+  wait(2s)
+  expect latest_gains(8).all(((bar, gain)) => gain == (if bar > 4 { 0.09 } else { 1.0 }))
 }

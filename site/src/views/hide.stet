@@ -37,7 +37,9 @@ pub view Hide() {
       height={shapes.height}
     />
     <line class="now" x1={shapes.now_x} x2={shapes.now_x} y2={shapes.height}/>
-    if not session.is_listening { <g class="cues" transform="translate({@drift} 0)"><Cues/></g> }
+    if not session.is_listening {
+      <g class="cues" transform="translate({@drift} 0)"><Cues/></g>
+    }
   </svg>
 }
 

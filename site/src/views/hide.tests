@@ -111,6 +111,29 @@ test "in any session, each note is drawn in one stripe, in played order" (steps:
   expect_list_describes_hide(tab)
 }
 
+test "in a take, each note is drawn in one stripe, in played order, until it's forgotten" {
+  set_time_limit(120s)
+  opened = Clock.now()
+  tab = open_session()
+  tab.click("You")
+  tab.press("r")
+  for chord in ["a f", "j", "; a s", "k k", "d", "g l", "h"] {
+    wait(930ms)
+    for key in chord.split(' ') { tab.press(key) }
+  }
+
+  tab.press("p")
+  wait(6s)
+  tab.click(each("Half speed", "As played", "Double speed"))
+  tab.click("Take 1")
+  for _ in 0..2 {
+    wait(3s)
+    expect_hide_shows_what_was_heard(tab, opened)
+  }
+
+  expect_list_describes_hide(tab)
+}
+
 test "three phantoms are drawn whole, as old notes are forgotten" {
   set_time_limit(120s)
   opened = Clock.now()
