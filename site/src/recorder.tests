@@ -83,6 +83,30 @@ test "recording ends by itself after a minute, and the duet doesn't miss a note"
   expect played == List.filled_by(477, i => (125 * i / 2, bars[i])) and played[476].0 == 29_750
 }
 
+test "recording ends by itself at the thousandth note" {
+  set_time_limit(300s)
+  tab = open_tab("/")
+  tab.set_frame_rate(10)
+  tab.type("Speed", "120")
+  tab.press("r")
+
+  // With the partner's one note a second, that's 980 notes.
+  for _ in 0..49 {
+    for _ in 0..19 { tab.press("a") }
+
+    wait(1s)
+  }
+
+  for _ in 0..19 { tab.press("a") }
+
+  wait(100ms)
+  expect tab.is_visible("Stop recording")
+  for _ in 0..3 { tab.press("a") }
+
+  wait(100ms)
+  expect tab.is_visible("Pause") and sizes(tab) == ["1,000 notes, 49.1 seconds"]
+}
+
 type Steps = List<Step> where it.size <= 5
 
 // She's brought forward throughout, so a note's gain says whose it is.

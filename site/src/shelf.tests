@@ -1,5 +1,6 @@
 import test_tabs { css, open_tab, wait }
 import ./listening { FakeSpeaker, heard }
+import ./rules/notes { Strike }
 import ./sound/speaker { Speaker }
 import ./taking { hear_out, listed, play_three_taps, record_tap, three_taps }
 
@@ -132,4 +133,14 @@ test "a link that's cut short gets a warning, and the page opens as usual" {
   expect tab.has_text(css(".toast[data-kind=warning]"), "couldn't be read")
   expect listed(tab).is_empty() and tab.is_visible("Start slowly")
   expect tab.attribute("Waterhole", "aria-pressed") == "true"
+}
+
+test "the longest link plays all of its 1,000 notes" {
+  set_time_limit(180s)
+  strikes =
+    List.filled_by(1000, i => Strike { at: i * 60_000 / 999, bar: 7 * i % 10, player: :you })
+  tab = open_tab("/?take={links.write(Take.from_strikes(strikes) else panic("it's in order"))}")
+  tab.set_frame_rate(10)
+  tab.click("Double speed")
+  expect hear_out(tab, "Play") == strikes.map(strike => (strike.at / 2, Int(strike.bar)))
 }
