@@ -1,6 +1,7 @@
 // Melodies in the Stripes: a xylophone duet in which the ear finds tunes that nobody plays.
 import widgets/toasts
 import ./keyboard
+import ./recorder
 import ./rules/audition
 import ./rules/duet { Duet }
 import ./rules/playback { Playback }
@@ -32,6 +33,9 @@ claim never uses Speaker.set_gain except [spotlight.rebalance]
 
 // Nor can one silence a note, except by leaving a take.
 claim never uses Speaker.withdraw except [session.leave_take]
+
+// The recorder hears of no note but those that the duet sounds.
+claim never uses recorder.hear except [session.perform]
 
 view Page() {
   <main class="dark" on.keydown={keyboard.key_down(event)} on.keyup={keyboard.key_up(event)}>

@@ -1,7 +1,7 @@
 // Listens to what the speaker is given, and makes a take of it. It has no say in what's played.
 import ./rules/notes { Strike }
 import ./rules/recording { Recording }
-import ./rules/takes { Take }
+import ./rules/takes { Take, is_in_time_order }
 import ./shelf
 import ./sound/speaker
 
@@ -12,6 +12,8 @@ pub var elapsed_ms = 0
 pub live is_recording = @current is not none
 
 pub fn start(given: [Strike]) {
+  proved require is_in_time_order(given)
+
   @current = Recording(speaker.clock_ms(), given)
   @elapsed_ms = 0
 }

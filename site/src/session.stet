@@ -214,6 +214,13 @@ fn perform(id: Int) {
     }
   }
 
+  // The recorder is told of it once, just as it's struck.
+  claim recorder.hear.calls.size == 1
+  claim before recorder.hear(told) {
+    last spotlight.strike(sounded, at) returned _
+      and told == Strike { at, bar: sounded.bar, player: sounded.player }
+  }
+
   note = @duet.woven.notes.last_where(other => other.id == id) else panic("it was just added")
   heard = as_heard(note)
   spotlight.strike(note, heard.at)
@@ -224,6 +231,16 @@ fn perform(id: Int) {
 }
 
 fn catch_up_take() {
+  // The speaker gets the notes that the take hands out, and no others, timed as the take times
+  // them.
+  claim perform_take.calls.size == Playback.advance.calls.size <= 1
+  claim before perform_take(given, start) {
+    last Playback.advance returned handed_out
+      and given == handed_out
+      and @playback is some(moved)
+      and start + moved.now == @updated_at
+  }
+
   elapsed = read_clock()
   due = if edit @playback is some(under_way) { under_way.advance(elapsed) } else { return }
   perform_take(due, @updated_at - @now)

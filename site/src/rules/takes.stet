@@ -31,6 +31,8 @@ fn is_playable(strikes: [Strike]) -> Bool {
 }
 
 pub fn Take.from_strikes(strikes: [Strike]) -> Take? {
+  claim if result is some(made) { made.strikes == strikes } else { not is_playable(strikes) }
+
   if is_playable(strikes) { Take { strikes } } else { none }
 }
 

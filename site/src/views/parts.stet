@@ -21,10 +21,13 @@ pub view TunePicker() {
         {offer.name}
       </Button>
     }
-    <Button class="small" on.press={
-      session.leave_take()
-      library.invent()
-    }>
+    <Button
+      class="small"
+      on.press={
+        session.leave_take()
+        library.invent()
+      }
+    >
       <Icon name={icons.dices}/>"Invent a tune"
     </Button>
   </div>
