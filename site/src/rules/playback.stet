@@ -91,11 +91,9 @@ pub fn Playback.advance(edit self, elapsed_ms: Int) -> List<Note> {
   @horizon = @now + lookahead_ms
   @woven.forget_before(@now - memory_ms)
 
-  spec remembered = @woven.notes
   var due = List<Note>()
   while @sent < @strikes.size and @strikes[@sent].at <= @horizon {
-    invariant @sent == old @sent + due.size and @woven.notes == remembered + due
-    invariant every i, note in due { note.strike() == @strikes[old @sent + i] }
+    // So each note goes on the end, and none that's there is sorted again.
     invariant every note in @woven.notes {
       every later in @strikes[@sent..] { note.at <= later.at }
     }

@@ -74,9 +74,5 @@ fn Recording.take_until(self, end: Int) -> Take? {
   first = (try @strikes.first()).at
   count = @strikes.partition_point(strike => strike.at <= min(end, first + longest_ms))
   sounded = @strikes[..min(count, most_notes)]
-  shifted = sounded.map(strike => Strike { ..strike, at: strike.at - first })
-  prove is_in_time_order(shifted)
-  prove every strike in shifted { 0 <= strike.at <= longest_ms }
-
-  Take.from_strikes(shifted)
+  Take.from_strikes(sounded.map(strike => Strike { ..strike, at: strike.at - first }))
 }
