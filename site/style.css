@@ -33,3 +33,6 @@ h1, h2, p { margin: 0 }
 h2 { font: 600 1.25rem / 1.25 var(--font-heading) }
 main { --secondary: #43342b; --muted-foreground: #bfb09d }
 kbd { border-color: #75635a; border-radius: 5px; color: inherit }
+
+/* A toast can hold a take's whole link, if the browser won't copy it. */
+.toast > span { max-height: 8lh; overflow-y: auto; overflow-wrap: anywhere }
