@@ -78,6 +78,16 @@ test "two tabs that record at the same time each keep their take" {
   for tab in tabs[..] + [open_tab("/")] { expect listed(tab) == first_names(2) }
 }
 
+test "a take that's deleted in another tab is left in this one" {
+  (tab, other) = (open_tab("/"), open_tab("/"))
+  record_tap(tab, "a")
+  tab.click("Take 1")
+  expect tab.is_enabled("Back to playing")
+  other.click("Delete Take 1")
+  wait(1s)
+  expect listed(tab).is_empty() and heard().size == 1 and tab.count(css("[role=timer]")) == 0
+}
+
 test "she's told if a take can't be saved, and has it until she leaves" {
   tab = open_tab("/")
   record_tap(tab, "a")
