@@ -14,4 +14,10 @@ limits site
   only site/src/session may use site/src/recorder.stet except site/src/recorder.is_recording, site/src/recorder.elapsed_ms
   only site/src/app may use site/src/keyboard.key_down, site/src/keyboard.key_up
 
+  // Deleting the take that's playing pauses the page, so that code can't use the shelf either. Nor
+  // can it go round these lines by writing to storage, pressing a button or reloading.
+  only site/src/recorder, site/src/session, site/src/views/takes may use site/src/shelf.stet
+  only site/src/library, site/src/shelf may use Storage, Nav
+  nobody may use Navigation, Window.click_match
+
 ui site/
