@@ -1,5 +1,6 @@
 // Plays a take once, and sorts its notes into stripes as they're now heard.
 import ./duet { lookahead_ms, memory_ms }
+import ./evening
 import ./notes { Note, Strike }
 import ./takes { Take, is_in_time_order }
 import ./weave { Weave }
@@ -37,23 +38,26 @@ pub type Playback {
   }
 
 // `earlier` is what was on the hide before.
-pub fn Playback.new(music: Take, pace: Pace, earlier: Weave) -> Playback {
+pub fn Playback.new(music: Take, pace: Pace, earlier: Weave, is_evened: Bool = false) -> Playback {
   claim result.sent == 0 and result.woven.notes.is_empty()
 
-  // A pace changes nothing but the times, which it doubles, keeps or halves.
+  // A pace changes nothing but the times, which it doubles, keeps or halves. Evening out moves only
+  // her notes.
   claim result.strikes.size == music.strikes.size
   claim every i, played in music.strikes {
     result.strikes[i].bar == played.bar
       and result.strikes[i].player == played.player
-      and match pace {
+      and ((is_evened and played.player == :you) or match pace {
         :half => result.strikes[i].at == 2 * played.at
         :as_played => result.strikes[i].at == played.at
         :double => 0 <= played.at - 2 * result.strikes[i].at <= 1
-      }
+      })
   }
 
+  // The pace comes first, so that half speed doesn't double the rounding of a gap's middle.
+  at_pace = music.strikes.map(strike => Strike { ..strike, at: paced(pace, strike.at) })
   Playback {
-    strikes: music.strikes.map(strike => Strike { ..strike, at: paced(pace, strike.at) }),
+    strikes: if is_evened { evening.even_out(at_pace) } else { at_pace },
     woven: earlier.emptied(),
   }
 }

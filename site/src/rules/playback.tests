@@ -15,8 +15,8 @@ fn take_of(played: Played) -> Take {
   made.stop(at) else panic("it has a note")
 }
 
-fn times_at(pace: Pace, played: Played) -> List<Int> {
-  Playback(take_of(played), pace, Weave()).strikes.map(strike => strike.at)
+fn times_at(pace: Pace, played: Played, is_evened: Bool = false) -> List<Int> {
+  Playback(take_of(played), pace, Weave(), is_evened: is_evened).strikes.map(strike => strike.at)
 }
 
 test "a pace doubles, keeps or halves each time" {
@@ -26,12 +26,20 @@ test "a pace doubles, keeps or halves each time" {
   expect times_at(:double, played) == [0, 125, 200, 200]
 }
 
+test "evened out, her note is midway between the partner's as they're heard at each pace" {
+  played: Played = [(9, 7, :partner), (200, 8, :you), (51, 1, :partner), (30, 2, :you)]
+  expect times_at(:half, played, is_evened: true) == [0, 251, 502, 562]
+  expect times_at(:as_played, played, is_evened: true) == [0, 125, 251, 281]
+  expect times_at(:double, played, is_evened: true) == [0, 62, 125, 140]
+}
+
 test "through any pauses and stalls, each note comes once, in order and ahead of time" (
   played: Played,
   pace: Pace,
+  is_evened: Bool,
   steps: List<Step>,
 ) {
-  var playing = Playback(take_of(played), pace, Weave()), heard = List<Note>()
+  var playing = Playback(take_of(played), pace, Weave(), is_evened: is_evened), heard = List<Note>()
   for step in steps + List.filled(200, Step.frame(100)) {
     match step {
       :pause => _ = playing.come_to_rest()
