@@ -25,6 +25,7 @@ pub var has_sound = true
 pub var chosen_take: Listed? = none
 pub var playback: Playback? = none
 pub var pace = Pace.as_played
+pub var is_evened = false
 pub live is_listening = @playback is not none
 
 // What the speaker's clock reads at `now`. A pause can put this slightly in the future.
@@ -85,7 +86,7 @@ fn cue(entry: Listed) {
   leave_take()
   pause()
   @chosen_take = entry
-  @playback = Playback(entry.music, @pace, @duet.woven)
+  @playback = Playback(entry.music, @pace, @duet.woven, is_evened: @is_evened)
   @has_begun = true
 }
 
@@ -96,6 +97,15 @@ fn rewind() {
 pub fn set_pace(wanted: Pace) {
   if wanted == @pace { return }
   @pace = wanted
+  start_over()
+}
+
+pub fn toggle_evening() {
+  @is_evened = not @is_evened
+  start_over()
+}
+
+fn start_over() {
   under_way = @playback else return
 
   // A shared take stays silent until she presses Play.

@@ -16,7 +16,7 @@ header {
 }
 
 .deck, .paces { display: flex; flex-wrap: wrap; gap: 0.4rem }
-.deck { column-gap: 1rem }
+.deck { align-items: center; column-gap: 1rem }
 .paces [aria-pressed="true"] { color: var(--ink); background: var(--hide) }
 
 ul {

@@ -5,6 +5,7 @@ import ../rules/playback { Pace }
 import ../session
 import ../shelf { Listed }
 import ./button { Button }
+import ./transport { Switch }
 
 live length_ms = session.playback?.length_ms() else 0
 live heard_ms = max(0, session.now)
@@ -33,6 +34,11 @@ view Deck() {
         </Button>
       }
     </div>
+    <Switch
+      label="Even out my timing"
+      is_on={session.is_evened}
+      on.flip={session.toggle_evening()}
+    />
     <Button class="small" disabled={not session.is_listening} on.press={session.leave_take()}>
       "Back to playing"
     </Button>

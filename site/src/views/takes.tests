@@ -34,8 +34,8 @@ test "on a phone the controls can be read whole, and recording doesn't move the 
   tab.tap("Take 3")
   expect instrument(tab) == at_first and not tab.overflows_horizontally(css("html"))
   for label in [
-    "Invent a tune", "Record", "Half speed", "As played", "Double speed", "Back to playing",
-    "Take 3", "Copy a link to Take 3", "Delete Take 3",
+    "Invent a tune", "Record", "Half speed", "As played", "Double speed", "Even out my timing",
+    "Back to playing", "Take 3", "Copy a link to Take 3", "Delete Take 3",
   ] {
     expect is_whole(tab, label, 390.0)
   }
