@@ -20,7 +20,6 @@ header {
 h1 { font-size: 2rem; font-weight: 600; line-height: 1.1 }
 
 .pair { display: grid; grid-template-columns: minmax(0, 1fr) 17.5rem; gap: 0.85rem 1.1rem }
-.stage { position: relative }
 
 @media (max-width: 52rem) {
   main { gap: 0.6rem; padding: 0.75rem 0.75rem 2rem }

@@ -14,11 +14,12 @@ import ./views/guide { Story, Welcome }
 import ./views/hide { Hide, Preview }
 import ./views/parts { Parts, TunePicker }
 import ./views/silence { SilenceNotice }
+import ./views/stage { Sight, Stage, WindowSight }
 import ./views/takes { TakeBadge, Takes }
 import ./views/transport { Transport }
 import ./views/xylophone { Pad, Xylophone }
 
-with Speaker = WebSpeaker {}
+with Speaker = WebSpeaker {}, Sight = WindowSight {}
 
 // No handler or task can add or sound a note, except through these, whose claims say which note.
 claim never uses Duet.strike except [session.tap]
@@ -49,10 +50,10 @@ view Page() {
     }
     <Coach/>
     <div class="pair">
-      <div class="stage">
+      <Stage>
         if session.has_begun { <Hide/> } else { <Preview/><Welcome/> }
         <TakeBadge/>
-      </div>
+      </Stage>
       <Chooser/>
     </div>
     <div class="pair"><Xylophone/><Pad/></div>

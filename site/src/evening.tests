@@ -4,9 +4,10 @@ import ./listening { FakeSpeaker, heard, heard_after }
 import ./playing { Step, open_session, take_step }
 import ./reading { dots_by_stripe }
 import ./sound/speaker { Speaker }
-import ./taking { hear_out, record_tap, wait_for_the_end }
+import ./taking { AlwaysInSight, hear_out, record_tap, wait_for_the_end }
+import ./views/stage { Sight }
 
-with test_tabs, Speaker = FakeSpeaker {}
+with test_tabs, Speaker = FakeSpeaker {}, Sight = AlwaysInSight {}
 
 const switch = "Even out my timing"
 

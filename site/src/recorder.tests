@@ -5,10 +5,11 @@ import ./reading { speed }
 import ./rules/playback { Pace }
 import ./sound/speaker { Speaker }
 import ./taking {
-  hear_out, listed, play_three_taps, record_waterhole, sizes, start_recording, wait_for_the_end,
+  AlwaysInSight, hear_out, listed, play_three_taps, record_waterhole, sizes, start_recording, wait_for_the_end,
 }
+import ./views/stage { Sight }
 
-with test_tabs, Speaker = FakeSpeaker {}
+with test_tabs, Speaker = FakeSpeaker {}, Sight = AlwaysInSight {}
 
 test "a take is listed with its notes and seconds, and the duet goes on" {
   set_time_limit(120s)

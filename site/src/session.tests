@@ -5,10 +5,12 @@ import ./listening { FakeSpeaker, heard, heard_after, latest_gains }
 import ./reading { dots_by_stripe, score, speed, stripe_names }
 import ./sound/speaker { Speaker }
 import ./taking {
-  hear_out, play_three_taps, record_waterhole, sizes, start_recording, three_taps, wait_for_the_end,
+  AlwaysInSight, hear_out, play_three_taps, record_waterhole, sizes, start_recording, three_taps,
+  wait_for_the_end,
 }
+import ./views/stage { Sight }
 
-with test_tabs, Speaker = FakeSpeaker {}
+with test_tabs, Speaker = FakeSpeaker {}, Sight = AlwaysInSight {}
 
 const waterhole = [7, 1, 1, 8, 2, 2, 9, 1, 8, 7, 0, 0, 7, 1, 1, 8, 2, 2, 7, 1, 6, 6, 0, 0]
 

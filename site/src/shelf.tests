@@ -2,9 +2,10 @@ import test_tabs { css, open_tab, wait }
 import ./listening { FakeSpeaker, heard }
 import ./rules/notes { Strike }
 import ./sound/speaker { Speaker }
-import ./taking { hear_out, listed, play_three_taps, record_tap, three_taps }
+import ./taking { AlwaysInSight, hear_out, listed, play_three_taps, record_tap, three_taps }
+import ./views/stage { Sight }
 
-with test_tabs, Speaker = FakeSpeaker {}
+with test_tabs, Speaker = FakeSpeaker {}, Sight = AlwaysInSight {}
 
 fn first_names(count: Int) -> List<Text> { List.filled_by(count, i => "Take {i + 1}") }
 

@@ -1,6 +1,14 @@
 // Helpers that record takes on the page, and read back the list of them.
 import test_tabs { BrowserTab, css, open_tab, wait }
 import ./listening { heard, heard_after }
+import ./views/stage { Sight }
+
+// With this, a test can choose a take in the simulated browser, which has no layout.
+pub data AlwaysInSight {}
+
+pub AlwaysInSight is Sight {
+  fn shows_any_of_stage(self) -> Bool { true }
+}
 
 pub fn listed(tab: BrowserTab) -> List<Text> { tab.texts(css(".takes li strong")) }
 

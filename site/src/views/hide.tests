@@ -4,8 +4,10 @@ import ../listening { FakeSpeaker }
 import ../playing { Step, open_session, take_step }
 import ../reading { dots, dots_by_stripe }
 import ../sound/speaker { Speaker }
+import ../taking { AlwaysInSight }
+import ./stage { Sight }
 
-with test_tabs, Speaker = FakeSpeaker {}
+with test_tabs, Speaker = FakeSpeaker {}, Sight = AlwaysInSight {}
 
 data Mark { x: F64, bar: Int, is_hers: Bool }
 

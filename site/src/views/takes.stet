@@ -5,6 +5,7 @@ import ../rules/playback { Pace }
 import ../session
 import ../shelf { Listed }
 import ./button { Button }
+import ./stage
 import ./transport { Switch }
 
 live length_ms = session.playback?.length_ms() else 0
@@ -54,7 +55,13 @@ view Row(entry: Listed) {
       aria-label={entry.name}
       aria-describedby="size-{entry.id}"
       aria-pressed={@is_chosen}
-      on.press={session.listen_to(entry)}
+      on.press={
+        session.listen_to(entry)
+        stage.bring_into_sight()
+      }
+      // The click that follows a touch can come late, and land on whatever has scrolled under her
+      // finger.
+      on.touchend.prevent={}
     >
       <strong>{entry.name}</strong>
       <small id="size-{entry.id}">

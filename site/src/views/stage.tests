@@ -1,0 +1,105 @@
+import test_tabs { BoundingBox, BrowserTab, css, open_blank_tab, wait }
+import ../listening { FakeSpeaker, heard, heard_after }
+import ../reading { is_whole }
+import ../sound/speaker { Speaker }
+import ../taking { record_tap }
+
+with test_tabs, Speaker = FakeSpeaker {}
+
+fn open_with_take(width: Int, height: Int) -> BrowserTab {
+  tab = open_blank_tab()
+  tab.add_touch_screen()
+  tab.resize(width, height)
+  tab.visit("/")
+  tab.set_frame_rate(20)
+  record_tap(tab, "a")
+  tab
+}
+
+fn hide(tab: BrowserTab) -> BoundingBox { tab.bounding_box(css(".hide")) }
+
+fn is_in_view(box: BoundingBox, window_height: Int) -> Bool {
+  box.y >= 0.0 and box.y + box.height <= F64(window_height)
+}
+
+// Leaves the hide's lower edge this far below the top of the window, to the next whole pixel.
+fn scroll_hide_to(tab: BrowserTab, bottom: F64) {
+  box = hide(tab)
+  tab.scroll_by(css(".coach"), 0.0, (box.y + box.height - bottom).ceil())
+  wait(500ms)
+  expect bottom - 1.0 < hide(tab).y + box.height <= bottom
+}
+
+type Press = click | tap | enter
+
+fn choose(tab: BrowserTab, press: Press) {
+  match press {
+    :click => tab.click("Take 1")
+    :tap => tab.tap("Take 1")
+    :enter => tab.press_in("Take 1", "enter")
+  }
+}
+
+test "choosing a take with the hide out of sight plays it, with the whole hide in view" {
+  set_time_limit(120s)
+  (width, height, bottom) = each((390, 700, -150.0), (1280, 800, 0.0))
+  tab = open_with_take(width, height)
+  expect is_whole(tab, "Even out my timing", F64(width))
+    and not tab.overflows_horizontally(css("html"))
+
+  // After a reload, the hide takes the preview's place as the take is chosen.
+  if each(false, true) { tab.reload() }
+  scroll_hide_to(tab, bottom)
+  expect is_in_view(tab.bounding_box("Take 1"), height)
+  choose(tab, each(Press.all))
+  wait(100ms)
+  expect is_in_view(hide(tab), height) and is_in_view(tab.bounding_box(css("[role=timer]")), height)
+  wait(1s)
+  expect heard_after(1) == [(0, 0)]
+}
+
+test "nothing scrolls if any of the hide is showing" {
+  set_time_limit(120s)
+  (width, height, bottom) = each((1280, 800, 300.0), (1280, 800, 2.0), (390, 844, 2.0))
+  tab = open_with_take(width, height)
+  scroll_hide_to(tab, bottom)
+  at_first = hide(tab)
+  expect is_in_view(tab.bounding_box("Take 1"), height)
+  tab.click("Take 1")
+  wait(1s)
+  expect hide(tab) == at_first and heard().size == 2
+}
+
+test "the pace and the switch start a take over without scrolling" {
+  set_time_limit(120s)
+  tab = open_with_take(390, 700)
+  tab.click("Take 1")
+  wait(1s)
+  tab.scroll_by("Take 1", 0.0, -2000.0)
+  wait(500ms)
+  scroll_hide_to(tab, -100.0)
+  at_first = hide(tab)
+  for target in ["Double speed", "Even out my timing"] {
+    tab.click(target)
+    wait(1s)
+  }
+
+  expect hide(tab) == at_first and heard().size == 4
+}
+
+test "the touch that chooses a take doesn't also press what scrolls under her finger" {
+  set_time_limit(120s)
+  tab = open_with_take(390, 700)
+  target = tab.bounding_box(each("Partner", "Play", "Record"))
+  row = tab.bounding_box("Take 1")
+
+  // The hide comes to rest 12 pixels from the top, and the target is then where the take is now.
+  top = hide(tab).y - 12.0
+  scroll_hide_to(tab, hide(tab).y + hide(tab).height - (row.y - (target.y - top)))
+  tab.finger_down("Take 1", max(target.x, row.x) + 12.0 - row.x, 12.0)
+  tab.finger_up()
+  wait(100ms)
+  expect is_in_view(hide(tab), 700) and tab.is_visible("Pause")
+  expect tab.attribute("Take 1", "aria-pressed") == "true"
+  expect tab.attribute("Partner", "aria-pressed") == "false"
+}
