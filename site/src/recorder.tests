@@ -5,7 +5,8 @@ import ./reading { speed }
 import ./rules/playback { Pace }
 import ./sound/speaker { Speaker }
 import ./taking {
-  AlwaysInSight, hear_out, listed, play_three_taps, record_waterhole, sizes, start_recording, wait_for_the_end,
+  AlwaysInSight, hear_out, listed, play_three_taps, record_waterhole, sizes, start_recording,
+  wait_for_the_end,
 }
 import ./views/stage { Sight }
 

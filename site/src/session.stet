@@ -101,6 +101,15 @@ pub fn set_pace(wanted: Pace) {
 }
 
 pub fn toggle_evening() {
+  // In the duet, flipping it doesn't start, pause or move the music, or end a recording.
+  claim if old @playback is none {
+    identical(@duet, old @duet)
+      and @playback is none
+      and @is_playing == old @is_playing
+      and @updated_at == old @updated_at
+      and recorder.pause never called
+  }
+
   @is_evened = not @is_evened
   start_over()
 }

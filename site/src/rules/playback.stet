@@ -1,6 +1,6 @@
 // Plays a take once, and sorts its notes into stripes as they're now heard.
 import ./duet { lookahead_ms, memory_ms }
-import ./evening
+import ./evening { is_even, is_in_a_gap }
 import ./notes { Note, Strike }
 import ./takes { Take, is_in_time_order }
 import ./weave { Weave }
@@ -41,17 +41,24 @@ pub type Playback {
 pub fn Playback.new(music: Take, pace: Pace, earlier: Weave, is_evened: Bool = false) -> Playback {
   claim result.sent == 0 and result.woven.notes.is_empty()
 
-  // A pace changes nothing but the times, which it doubles, keeps or halves. Evening out moves only
-  // her notes.
+  // A pace changes nothing but the times, which it doubles, keeps or halves. Evening out moves
+  // only her notes in the gaps, and puts them midway between the partner's as those are now heard.
   claim result.strikes.size == music.strikes.size
   claim every i, played in music.strikes {
     result.strikes[i].bar == played.bar
       and result.strikes[i].player == played.player
-      and ((is_evened and played.player == :you) or match pace {
+      and ((is_evened and is_in_a_gap(music.strikes, i)) or match pace {
         :half => result.strikes[i].at == 2 * played.at
         :as_played => result.strikes[i].at == played.at
         :double => 0 <= played.at - 2 * result.strikes[i].at <= 1
       })
+  }
+
+  claim if is_evened { is_even(result.strikes) }
+
+  // Whatever the switch says, the partner's notes come just when they would without it.
+  claim every i, played in music.strikes {
+    if played.player == :partner { result.strikes[i].at == paced(pace, played.at) }
   }
 
   // The pace comes first, so that half speed doesn't double the rounding of a gap's middle.
