@@ -417,4 +417,47 @@ await check("when she strikes a bar during a take, its waiting note never sounds
   for (const [i, note] of found.entries()) expectLoudness(1, note.loudness, `note ${i}`);
 });
 
+// Records two of the partner's notes, with a tap on one bar after each of these waits, and lets
+// them die away by 2800 ms. The gap is from 400 ms to 1200 ms.
+async function recordOneGap(page, waits) {
+  await page.click("Record");
+  for (const ms of waits) {
+    await page.wait(ms);
+    await page.click("Bar 5");
+  }
+
+  await page.wait(1280 - waits.reduce((sum, ms) => sum + ms));
+  await page.click("Pause");
+  await page.wait(1520);
+  return `Take ${++takesMade}`;
+}
+
+await check("with her timing evened out, a late note sounds midway", async () => {
+  const wave = await record(5500, async page => {
+    const name = await recordOneGap(page, [1040]);
+    await page.click("Even out my timing");
+    await page.click(name);
+    await page.wait(1600);
+  });
+
+  const due = [{ ms: 300, bar: 7 }, { ms: 700, bar: 4 }, { ms: 1100, bar: 1 }];
+  const found = findNotes(part(wave, 2800, 5500), due);
+  for (const [i, note] of found.entries()) {
+    expectLoudness(1, note.loudness, `note ${i}`);
+    if (i > 0) expectWithin(399, 401, note.ms - found[i - 1].ms, `the gap before note ${i}`);
+  }
+});
+
+await check("ten taps on one bar, evened into one moment, don't clip", async () => {
+  const wave = await record(5500, async page => {
+    const name = await recordOneGap(page, [480, ...Array(9).fill(64)]);
+    await page.click("You");
+    await page.click("Even out my timing");
+    await page.click(name);
+    await page.wait(1600);
+  });
+
+  expectWithin(0.5, 1, peak(part(wave, 2800, 5500)), "the level of the ten");
+});
+
 await fetch("report", { method: "POST", body: JSON.stringify(results) });

@@ -3,6 +3,9 @@ import test_tabs { BrowserTab, css, open_tab, wait }
 import ./listening { FakeSpeaker, heard, heard_after }
 import ./playing { Step, open_session, take_step }
 import ./reading { dots_by_stripe }
+import ./rules/links
+import ./rules/notes { Strike }
+import ./rules/takes { Take }
 import ./sound/speaker { Speaker }
 import ./taking { AlwaysInSight, hear_out, record_tap, wait_for_the_end }
 import ./views/stage { Sight }
@@ -130,6 +133,24 @@ test "a shared take stays silent when it's flipped, and a link holds the take as
   wait(3s)
   expect heard().size == earlier and hear_out(tab, "Play") == evenly(500)
   expect hear_out(tab, switch) == limp
+}
+
+test "the longest link is evened out from end to end" {
+  set_time_limit(180s)
+  strikes = List.filled_by(1000, i => {
+    if i % 2 == 0 {
+      return Strike { at: 60 * i, bar: 7 * i % 10, player: :partner }
+    }
+
+    Strike { at: 60 * i - 60 + 37 * i % 121, bar: 7 * i % 10, player: :you }
+  })
+
+  tab = open_tab("/?take={links.write(Take.from_strikes(strikes) else panic("it's in order"))}")
+  tab.set_frame_rate(10)
+  for target in ["Double speed", switch] { tab.click(target) }
+
+  expect hear_out(tab, "Play")
+    == List.filled_by(999, i => (30 * i, 7 * i % 10)) + [(strikes[999].at / 2, 3)]
 }
 
 test "the stripes are sorted from her notes as they're now heard" {

@@ -127,6 +127,7 @@ test "in a take, each note is drawn in one stripe, in played order, until it's f
   tab.press("p")
   wait(6s)
   tab.click(each("Half speed", "As played", "Double speed"))
+  if each(false, true) { tab.click("Even out my timing") }
   tab.click("Take 1")
   for _ in 0..2 {
     wait(3s)
