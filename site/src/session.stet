@@ -108,6 +108,7 @@ pub fn toggle_evening() {
       and @is_playing == old @is_playing
       and @updated_at == old @updated_at
       and recorder.pause never called
+      and recorder.stop never called
   }
 
   @is_evened = not @is_evened
