@@ -84,3 +84,90 @@ test "a Restore in a second window is offered there alone, and brings back the n
     expect score(tab) == "711822918303711822716600"
   }
 }
+
+// The drawn sessions use one note of two tunes, so that their steps often meet.
+table Piece | title: Str  | bar: Int {
+  waterhole | "Waterhole" | 8
+  gallop    | "Gallop"    | 1
+}
+
+type OtherBar = Int where 3 <= it <= 5
+type Move = change(OtherBar) | change_back | restore | change_and_restore(OtherBar) | undo | dismiss
+data Turn { is_in_second: Bool, piece: Piece, move: Move, then_waits: Bool }
+type Turns = List<Turn> where it.size <= 12
+
+data Promise { window: Int, piece: Piece, forgotten: Int, until_s: Int }
+
+// What the ticket says that she should have.
+data Model { bars: List<Int>, promises: List<Promise> = [], now_s: Int = 0 }
+
+fn Model.set(edit self, piece: Piece, bar: Int) {
+  if @bars[Int(piece)] != bar { @promises.retain(promise => promise.piece != piece) }
+  @bars[Int(piece)] = bar
+}
+
+fn change(tab: BrowserTab, edit model: Model, piece: Piece, bar: Int) {
+  tab.type("Your note 2", "{bar}")
+  model.set(piece, bar)
+}
+
+fn restore(tab: BrowserTab, edit model: Model, window: Int, piece: Piece) {
+  forgotten = model.bars[Int(piece)]
+  expect tab.is_disabled("Restore the tune") == (forgotten == piece.bar)
+  if forgotten == piece.bar { return }
+  tab.click("Restore the tune")
+  model.set(piece, piece.bar)
+  model.promises.push(Promise { window, piece, forgotten, until_s: model.now_s + 10 })
+}
+
+fn take_turn(tabs: [BrowserTab], edit model: Model, turn: Turn) {
+  (window, piece) = (if turn.is_in_second { 1 } else { 0 }, turn.piece)
+  tab = tabs[window]
+  tab.click(piece.title)
+  match turn.move {
+    :change(bar) => change(tab, edit model, piece, bar)
+    :change_back => change(tab, edit model, piece, piece.bar)
+    :restore => restore(tab, edit model, window, piece)
+    :change_and_restore(bar) => {
+      change(tab, edit model, piece, bar)
+      restore(tab, edit model, window, piece)
+    }
+    :undo | :dismiss => if model.promises.find_where(open => open.piece == piece) is some(place) {
+      used = model.promises.remove(place)
+      press_on_offer(tabs[used.window], piece.title, if turn.move == :undo { "Undo" } else { "×" })
+      if turn.move == :undo { model.set(piece, used.forgotten) }
+    }
+  }
+
+  if turn.then_waits {
+    wait(4s)
+    now_s = model.now_s + 4
+    model.now_s = now_s
+    model.promises.retain(promise => promise.until_s > now_s)
+  }
+}
+
+fn expect_tunes(tab: BrowserTab, model: Model) {
+  for piece in Piece.all {
+    tab.click(piece.title)
+    expect tab.value("Your note 2") == "{model.bars[Int(piece)]}"
+  }
+}
+
+test "whatever she does in two windows, each has just the offers and tunes that she's owed" (
+  turns: Turns,
+) {
+  set_time_limit(120s)
+  tabs = [open_tab("/"), open_tab("/")]
+  var model = Model { bars: Piece.all.map(piece => piece.bar) }
+  for turn in turns {
+    take_turn(tabs, edit model, turn)
+    for window, tab in tabs {
+      owed = model.promises.filter(promise => promise.window == window)
+      expect offers(tab) == owed.map(promise => "Restored {promise.piece.title}.").sorted()
+      expect_tunes(tab, model)
+    }
+  }
+
+  expect_tunes(open_tab("/"), model)
+}
