@@ -17,7 +17,6 @@ live drafts = storage.slot("drafts", Drafts {})
 pub var menu = presets_and(@drafts.value)
 pub var chosen = entry_of(:waterhole)
 var has_invented = false
-var discarded: (Entry, Tune)? = none
 
 pub live tune = @drafts.value.tunes.get(@chosen) else @chosen.original
 pub live is_changed = @tune != @chosen.original
@@ -55,25 +54,26 @@ pub fn set_bar(pulse: Pulse, bar: Bar) {
   })
 }
 
-pub fn restore() {
-  restored = @chosen
-  @discarded = (restored, @tune)
+// Each Restore has its own offer, which ends if she changes that tune again, since it would
+// overwrite the change.
+pub action restore() {
+  overlap if running
+
+  (restored, hers) = (copy @chosen, copy @tune)
   change_drafts(kept => kept.retain((other, _) => other != restored))
-}
-
-// The offer is withdrawn if she changes that tune again, since it would overwrite the change.
-task offer_undo {
-  run while @discarded is some(draft) and not @drafts.value.tunes.has(draft.0)
-  restart on @discarded
-
-  (restored, hers) = copy @discarded else return
   name = @menu.name_of(restored) else restored.title
-  if await toasts.show_with_button("Restored {name}.", "Undo") {
+  is_wanted = await race(
+    () => await toasts.show_with_button("Restored {name}.", "Undo"),
+    () => {
+      await until @drafts.value.tunes.has(restored)
+      false
+    },
+  )
+
+  if is_wanted {
     choose(restored)
     change_drafts(kept => kept[restored] = hers)
   }
-
-  @discarded = none
 }
 
 // A new invention takes the place of the last one, unless she has made that one her own.

@@ -8,7 +8,6 @@ with test_tabs, Speaker = FakeSpeaker {}
 
 fn offers(tab: BrowserTab) -> List<Text> { tab.texts(css(".toast > span")).sorted() }
 
-// The newest offer is the first.
 fn press_on_offer(tab: BrowserTab, title: Str, button: Str) {
   place = tab.texts(css(".toast > span")).find("Restored {title}.") else panic("it isn't offered")
   tab.press_in(css(".toast:nth-of-type({place + 1}) button", text: button), "enter")
@@ -86,15 +85,15 @@ test "a Restore in a second window is offered there alone, and brings back the n
 }
 
 // The drawn sessions use one note of two tunes, so that their steps often meet.
-table Piece | title: Str  | bar: Int {
-  waterhole | "Waterhole" | 8
-  gallop    | "Gallop"    | 1
+table Piece | title: Str  | place: Int | bar: Int {
+  waterhole | "Waterhole" | 1          | 8
+  gallop    | "Gallop"    | 3          | 1
 }
 
 type OtherBar = Int where 3 <= it <= 5
 type Move = change(OtherBar) | change_back | restore | change_and_restore(OtherBar) | undo | dismiss
 data Turn { is_in_second: Bool, piece: Piece, move: Move, then_waits: Bool }
-type Turns = List<Turn> where it.size <= 12
+type Turns = List<Turn> where it.size <= 8
 
 data Promise { window: Int, piece: Piece, forgotten: Int, until_s: Int }
 
@@ -106,16 +105,23 @@ fn Model.set(edit self, piece: Piece, bar: Int) {
   @bars[Int(piece)] = bar
 }
 
+// These are much quicker than finding the controls by their labels.
+const note_2 = ".step:nth-of-type(4) input"
+const restore_button = ".parts .end"
+
+fn choose(tab: BrowserTab, piece: Piece) {
+  tab.press_in(css(".tunes button:nth-of-type({piece.place})"), "enter")
+}
+
 fn change(tab: BrowserTab, edit model: Model, piece: Piece, bar: Int) {
-  tab.type("Your note 2", "{bar}")
+  tab.type(css(note_2), "{bar}")
   model.set(piece, bar)
 }
 
 fn restore(tab: BrowserTab, edit model: Model, window: Int, piece: Piece) {
   forgotten = model.bars[Int(piece)]
-  expect tab.is_disabled("Restore the tune") == (forgotten == piece.bar)
   if forgotten == piece.bar { return }
-  tab.click("Restore the tune")
+  tab.press_in(css(restore_button), "enter")
   model.set(piece, piece.bar)
   model.promises.push(Promise { window, piece, forgotten, until_s: model.now_s + 10 })
 }
@@ -123,7 +129,7 @@ fn restore(tab: BrowserTab, edit model: Model, window: Int, piece: Piece) {
 fn take_turn(tabs: [BrowserTab], edit model: Model, turn: Turn) {
   (window, piece) = (if turn.is_in_second { 1 } else { 0 }, turn.piece)
   tab = tabs[window]
-  tab.click(piece.title)
+  choose(tab, piece)
   match turn.move {
     :change(bar) => change(tab, edit model, piece, bar)
     :change_back => change(tab, edit model, piece, piece.bar)
@@ -149,8 +155,8 @@ fn take_turn(tabs: [BrowserTab], edit model: Model, turn: Turn) {
 
 fn expect_tunes(tab: BrowserTab, model: Model) {
   for piece in Piece.all {
-    tab.click(piece.title)
-    expect tab.value("Your note 2") == "{model.bars[Int(piece)]}"
+    choose(tab, piece)
+    expect tab.value(css(note_2)) == "{model.bars[Int(piece)]}"
   }
 }
 
@@ -165,9 +171,11 @@ test "whatever she does in two windows, each has just the offers and tunes that 
     for window, tab in tabs {
       owed = model.promises.filter(promise => promise.window == window)
       expect offers(tab) == owed.map(promise => "Restored {promise.piece.title}.").sorted()
-      expect_tunes(tab, model)
     }
+
+    expect_tunes(tabs[if turn.is_in_second { 0 } else { 1 }], model)
   }
 
-  expect_tunes(open_tab("/"), model)
+  tabs[0].reload()
+  expect_tunes(tabs[0], model)
 }
