@@ -1,5 +1,5 @@
 // Restoring a tune, and the offer to undo that.
-import test_tabs { BrowserTab, css, open_tab, wait }
+import test_tabs { BrowserTab, css, open_blank_tab, open_tab, wait }
 import ./listening { FakeSpeaker }
 import ./reading { score }
 import ./sound/speaker { Speaker }
@@ -82,6 +82,32 @@ test "a Restore in a second window is offered there alone, and brings back the n
     tab.reload()
     expect score(tab) == "711822918303711822716600"
   }
+}
+
+// Another window takes these steps while this one is frozen, and so hears of none of them.
+fn unheard(tab: BrowserTab, steps: fn(BrowserTab)) {
+  other = open_blank_tab(browser: "other")
+  other.store(:local, "drafts", tab.stored(:local, "drafts"))
+  other.visit("/")
+  steps(other)
+  tab.store(:local, "drafts", other.stored(:local, "drafts"), is_heard: false)
+}
+
+test "Undo doesn't overwrite a change that its window hasn't heard of" {
+  tab = restore_waterhole()
+  unheard(tab, other => other.type("Your note 5", "3"))
+  tab.click("Undo")
+  tab.reload()
+  expect score(tab) == "711822918300711822716600"
+}
+
+test "Undo brings back all that Restore forgot, even a change that its window hadn't heard of" {
+  tab = open_tab("/")
+  tab.type("Your note 2", "5")
+  unheard(tab, other => other.type("Your note 5", "3"))
+  tab.click("Restore the tune")
+  tab.click("Undo")
+  expect score(tab) == "711522918300711822716600"
 }
 
 // The drawn sessions use one note of two tunes, so that their steps often meet.
