@@ -110,6 +110,46 @@ test "Undo brings back all that Restore forgot, even a change that its window ha
   expect score(tab) == "711522918300711822716600"
 }
 
+type Missed = nothing | change | change_back | restore | change_to_gallop
+
+test "Undo works just if the tune hasn't been changed since, however late its window hears" {
+  set_time_limit(120s)
+  missed = [each(Missed.all), each(Missed.all)]
+  tab = restore_waterhole()
+  unheard(tab, other => {
+    for step in missed {
+      other.click(if step == :change_to_gallop { "Gallop" } else { "Waterhole" })
+      if step is :change | :change_to_gallop { other.type("Your note 5", "3") }
+      if step == :change_back { other.type("Your note 5", "7") }
+      if step == :restore and other.is_enabled("Restore the tune") {
+        other.click("Restore the tune")
+      }
+    }
+  })
+
+  // It may hear of them all at once.
+  if each(false, true) {
+    saved = tab.stored(:local, "drafts")
+    tab.store(:local, "drafts", none, is_heard: false)
+    tab.store(:local, "drafts", saved)
+    expect offers(tab).is_empty() == missed.has(:change)
+  }
+
+  if not offers(tab).is_empty() { tab.click("Undo") }
+  tab.reload()
+  expect score(tab) == match missed {
+    [:change, :change_back | :restore] => "711822918700711822716600"
+    else => if missed.has(:change) {
+      "711822918300711822716600"
+    } else {
+      "711522918700711822716600"
+    }
+  }
+
+  tab.click("Gallop")
+  expect (tab.value("Your note 5") == "3") == missed.has(:change_to_gallop)
+}
+
 // The drawn sessions use one note of two tunes, so that their steps often meet.
 table Piece | title: Str  | place: Int | bar: Int {
   waterhole | "Waterhole" | 1          | 8
