@@ -1,24 +1,22 @@
 // The tunes to choose from. This browser keeps each one that she has changed.
 import browser
-import json { Json }
+import page
 import router
 import storage
 import widgets/toasts
+import ./rules/drafts as drafting { Drafts }
 import ./rules/invention
 import ./rules/menu as menus { Entry, Menu, Offer }
 import ./rules/notes { Bar }
 import ./rules/tunes { Preset, Pulse, Tune }
 
-// Her version of each tune that she has changed, and the name that she knows it by.
-data Drafts is Json { tunes: Map<Entry, Tune> = Map(), names: Map<Entry, Text> = Map() }
-
-live drafts = storage.slot("drafts", Drafts {})
+live drafts = storage.slot("drafts", Drafts())
 
 pub var menu = presets_and(@drafts.value)
 pub var chosen = entry_of(:waterhole)
 var has_invented = false
 
-pub live tune = @drafts.value.tunes.get(@chosen) else @chosen.original
+pub live tune = @drafts.value.tune(@chosen)
 pub live is_changed = @tune != @chosen.original
 
 fn entry_of(preset: Preset) -> Entry { Entry { title: preset.title, original: preset.tune() } }
@@ -28,14 +26,13 @@ fn presets_and(kept: Drafts) -> Menu {
   Menu(entries.map(entry => Offer { entry, name: kept.names.get(entry) else entry.title }))
 }
 
-// The names are saved too, since the drafts can change places, and their numbers mustn't follow.
-fn change_drafts(make_change: pure fn(edit Map<Entry, Tune>)) {
+// This changes what was last saved, which may be newer than what this window shows.
+fn change_drafts<R: Owned>(make_change: pure fn(edit Drafts) -> R) -> R {
   offers = @menu.offers
   @drafts.change(it => {
-    make_change(edit it.tunes)
-    for offer in offers { it.names[offer.entry] = offer.name }
-
-    it.names.retain((entry, _) => it.tunes.has(entry))
+    answer = make_change(edit it)
+    it.keep_names(offers)
+    answer
   })
 }
 
@@ -48,31 +45,28 @@ pub fn choose(entry: Entry) {
 pub fn set_bar(pulse: Pulse, bar: Bar) {
   if @tune.bars[pulse] == bar { return }
   edited = @chosen
-  change_drafts(kept => {
-    kept.get_or_insert(edited, edited.original).set_bar(pulse, bar)
-    kept.retain((other, draft) => draft != other.original)
-  })
+  change_drafts(kept => kept.set_bar(edited, pulse, bar))
 }
 
-// Each Restore has its own offer, which ends if she changes that tune again, since it would
-// overwrite the change.
+// Each Restore has its own offer, which ends if she changes that tune again in any window.
 pub action restore() {
   overlap if running
 
-  (restored, hers) = (copy @chosen, copy @tune)
-  change_drafts(kept => kept.retain((other, _) => other != restored))
+  (restored, id) = (copy @chosen, page.uuid())
+  forgotten = change_drafts(kept => kept.restore(restored, id)) else return
   name = @menu.name_of(restored) else restored.title
   is_wanted = await race(
     () => await toasts.show_with_button("Restored {name}.", "Undo"),
     () => {
-      await until @drafts.value.tunes.has(restored)
+      await until not @drafts.value.can_undo(forgotten)
       false
     },
   )
 
-  if is_wanted {
-    choose(restored)
-    change_drafts(kept => kept[restored] = hers)
+  if not is_wanted { return }
+  choose(restored)
+  if not change_drafts(kept => kept.undo(forgotten)) {
+    toasts.show("That can't be undone, since {name} has been changed in another window.")
   }
 }
 

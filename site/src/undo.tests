@@ -97,6 +97,7 @@ test "Undo doesn't overwrite a change that its window hasn't heard of" {
   tab = restore_waterhole()
   unheard(tab, other => other.type("Your note 5", "3"))
   tab.click("Undo")
+  expect tab.has_text(css(".toast"), "Waterhole has been changed in another window.")
   tab.reload()
   expect score(tab) == "711822918300711822716600"
 }
