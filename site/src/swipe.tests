@@ -89,3 +89,66 @@ test "a tap brings a stripe forward while another finger holds the pad, though i
   tab.finger_up()
   expect forward(tab) == ["High phantom"] and tab.count(css(".pad.down")) == 1
 }
+
+test "a swipe drags a note just if it starts within 24 pixels of its center, and else scrolls" {
+  set_time_limit(180s)
+  tab = open_phone()
+
+  // A wide window has room in a column to start well to one side of its note.
+  (width, aside) = each((390, 0.0), (1280, 18.0))
+  tab.resize(width, 700)
+  scroll_to_notes(tab)
+  (note, bar) = each(("Partner's note 4", 9), ("Partner's note 11", 6), ("Your note 12", 0))
+  x = tab.bounding_box(note).width / 2.0 + aside
+  for below in [-70.0, -26.0, -22.0, -12.0, 0.0, 12.0, 22.0, 26.0, 70.0] {
+    y = center_of(bar) + below
+    if not 0.0 < y < 160.0 { continue }
+    at_first = scrolled(tab)
+
+    // The swipes take turns to scroll down and up, and each is long enough to drag to an end.
+    is_upward = tab.bounding_box(css(".score")).y > 250.0
+    swipe(tab, note, x, y, if is_upward { -170.0 } else { 170.0 })
+    is_near = aside * aside + below * below <= 24.0 * 24.0
+    dragged_to = if not is_near { bar } else if is_upward { 9 } else { 0 }
+    expect (below, scrolled(tab) == at_first) == (below, is_near)
+    expect (below, tab.value(note)) == (below, "{dragged_to}")
+    tab.type(note, "{bar}")
+    expect tab.is_disabled("Restore the tune")
+  }
+}
+
+fn tune_and_highlight(tab: BrowserTab) -> List<Text> {
+  lines = ["partner", "you"].map(name => tab.attribute(css("polyline.{name}"), "points") else "")
+  lines + tab.texts(css(":is(.tunes, .chooser) [aria-pressed=true]"))
+}
+
+test "wherever a touch starts, it changes no tune and no highlight if it scrolls the page" {
+  set_time_limit(180s)
+  tab = open_with_phantoms()
+  for key in ["r", "a", "1", "p"] { tab.press(key) }
+
+  tab.type("Your note 2", "5")
+  var at_first = tune_and_highlight(tab)
+  expect at_first.size == 4
+
+  // The instrument is the one part of the page that never scrolls it.
+  parts = each(".stripe .dot", "button:not(.log, .pad)", "input")
+  top = scrolled(tab)
+  var scrolls = 0
+  for box in tab.bounding_boxes(css(parts)) {
+    (x, y) = (box.x + box.width / 2.0, top + box.y + box.height / 2.0)
+    if x < 20.0 { continue }
+    tab.scroll_by(css("main"), 0.0, y - scrolled(tab) - 350.0)
+    wait(300ms)
+    before = scrolled(tab)
+    swipe(tab, css("main"), x, y, -60.0)
+    if scrolled(tab) == before {
+      at_first = tune_and_highlight(tab)
+    } else {
+      expect (x, y, tune_and_highlight(tab)) == (x, y, at_first)
+      scrolls += 1
+    }
+  }
+
+  expect scrolls >= 10
+}
