@@ -61,21 +61,29 @@ fn open_with_phantoms() -> BrowserTab {
 
 fn forward(tab: BrowserTab) -> List<Text> { tab.texts(css(".choice[aria-pressed=true] strong")) }
 
-// In the hide's own units, this is on the high phantom wherever that has drifted to.
-const stripe_x = 700.0
-const stripe_y = 100.0
+// Where the highest dot that shows is now, from the top left corner of the page.
+fn on_high_phantom(tab: BrowserTab) -> (F64, F64) {
+  showing = tab.bounding_boxes(css(".stripe .dot")).filter(dot => 20.0 < dot.x < 290.0)
+  highest = showing.sorted_by(dot => dot.y.to_int() else panic("it's on the page"))[0]
+  (highest.x + highest.width / 2.0, scrolled(tab) + highest.y + highest.height / 2.0)
+}
+
+fn touch_high_phantom(tab: BrowserTab, then_swipe_up_by: F64 = 0.0) {
+  (x, y) = on_high_phantom(tab)
+  tab.finger_down(css("main"), x, y)
+  if then_swipe_up_by > 0.0 { tab.finger_move(css("main"), x, y - then_swipe_up_by) }
+}
 
 test "a swipe from the forward stripe only scrolls, and a tap lets it go" {
   set_time_limit(120s)
   tab = open_with_phantoms()
   tab.click("High phantom")
-
-  // A unit is half a pixel.
-  swipe(tab, css(".hide"), stripe_x, stripe_y, -240.0)
+  touch_high_phantom(tab, then_swipe_up_by: 120.0)
+  tab.finger_up()
   expect scrolled(tab) > 80.0 and forward(tab) == ["High phantom"]
   tab.scroll_by(css(".chooser"), 0.0, -2000.0)
   wait(500ms)
-  tab.finger_down(css(".hide"), stripe_x, stripe_y)
+  touch_high_phantom(tab)
   tab.finger_up()
   expect forward(tab).is_empty()
 }
@@ -84,7 +92,7 @@ test "a tap brings a stripe forward while another finger holds the pad, though i
   set_time_limit(120s)
   tab = open_with_phantoms()
   tab.finger_down("Your next note", 30.0, 30.0, finger: 2)
-  tab.finger_down(css(".hide"), stripe_x, stripe_y)
+  touch_high_phantom(tab)
   wait(each(0ms, 300ms))
   tab.finger_up()
   expect forward(tab) == ["High phantom"] and tab.count(css(".pad.down")) == 1
@@ -94,12 +102,14 @@ test "a swipe drags a note just if it starts within 24 pixels of its center, and
   set_time_limit(180s)
   tab = open_phone()
 
-  // A wide window has room in a column to start well to one side of its note.
-  (width, aside) = each((390, 0.0), (1280, 18.0))
+  // These start in a narrow column's last pixel, and well to one side in a wide one.
+  (width, aside) = each((390, 6.0), (1280, -18.0))
   tab.resize(width, 700)
   scroll_to_notes(tab)
   (note, bar) = each(("Partner's note 4", 9), ("Partner's note 11", 6), ("Your note 12", 0))
-  x = tab.bounding_box(note).width / 2.0 + aside
+  column = tab.bounding_box(note)
+  (x, top) = (column.x + column.width / 2.0 + aside, scrolled(tab) + column.y)
+  left = tab.bounding_box(css("main")).x
   for below in [-70.0, -26.0, -22.0, -12.0, 0.0, 12.0, 22.0, 26.0, 70.0] {
     y = center_of(bar) + below
     if not 0.0 < y < 160.0 { continue }
@@ -107,7 +117,7 @@ test "a swipe drags a note just if it starts within 24 pixels of its center, and
 
     // The swipes take turns to scroll down and up, and each is long enough to drag to an end.
     is_upward = tab.bounding_box(css(".score")).y > 250.0
-    swipe(tab, note, x, y, if is_upward { -170.0 } else { 170.0 })
+    swipe(tab, css("main"), x - left, top + y, if is_upward { -170.0 } else { 170.0 })
     is_near = aside * aside + below * below <= 24.0 * 24.0
     dragged_to = if not is_near { bar } else if is_upward { 9 } else { 0 }
     expect (below, scrolled(tab) == at_first) == (below, is_near)
@@ -151,4 +161,28 @@ test "wherever a touch starts, it changes no tune and no highlight if it scrolls
   }
 
   expect scrolls >= 10
+}
+
+test "a swipe from a stripe chooses nothing even while the pad is held, when it can't scroll" {
+  set_time_limit(120s)
+  tab = open_with_phantoms()
+  tab.finger_down("Your next note", 30.0, 30.0, finger: 2)
+  touch_high_phantom(tab, then_swipe_up_by: 120.0)
+  tab.finger_up()
+  expect forward(tab).is_empty()
+}
+
+test "a tap anywhere in a column still moves its note there, and it can be dragged from there" {
+  set_time_limit(120s)
+  tab = open_phone()
+  scroll_to_notes(tab)
+  for bar in [2, 3, 9] {
+    tab.finger_down("Your note 2", 7.0, center_of(bar))
+    tab.finger_up()
+    expect tab.value("Your note 2") == "{bar}"
+    wait(1s)
+  }
+
+  swipe(tab, "Your note 2", 7.0, center_of(9), center_of(5) - center_of(9))
+  expect score(tab) == "711522918700711822716600"
 }

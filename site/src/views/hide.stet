@@ -17,6 +17,9 @@ const beats_ahead = 4
 // The preview stops short of the last notes, so that its stripes run off the edge.
 const preview_margin_ms = 400
 
+// While another finger is on the instrument, a swipe doesn't scroll, but it still isn't a tap.
+const tap_wobble_px = 15.0
+
 pub view Hide() {
   live drift = shapes.now_x - shapes.x_of(session.now)
 
@@ -78,16 +81,29 @@ view Shadows(stripe: Stripe) {
   </g>
 }
 
-// A stripe is chosen as the pointer goes down, since it will have moved by the end of a click.
+// A stripe will have moved by the end of a click, so it's the one that the pointer goes down on
+// that's chosen. A mouse chooses it at once. A finger or a pen may be about to scroll, so it
+// chooses as it lifts, unless it has strayed or the browser has taken it over.
 view Band(stripe: Stripe) {
   live is_sounding = session.sounding.any(other => other.id == stripe.id)
+  var tap: PointerEvent? = none
+
+  fn choose() {
+    if @is_sounding { spotlight.toggle(:stripe(stripe.id)) }
+  }
 
   <g
     class="stripe"
     class.sounding={@is_sounding}
     class.forward={spotlight.highlight == :stripe(stripe.id)}
     class.behind={is_behind(stripe)}
-    on.pointerdown={if @is_sounding and event.button == 0 { spotlight.toggle(:stripe(stripe.id)) }}
+    on.pointerdown={
+      if event.button != 0 { return }
+      if event.touch or event.pen { @tap = event } else { choose() }
+    }
+    on.pointermove={if @tap is some(start) and has_strayed(start, event) { @tap = none }}
+    on.pointercancel={@tap = none}
+    on.pointerup={if @tap.take()?.id == event.id { choose() }}
   >
     <path class="band" d={shapes.outline(stripe.notes)}/>
     for note in stripe.notes {
@@ -99,6 +115,11 @@ view Band(stripe: Stripe) {
       />
     }
   </g>
+}
+
+fn has_strayed(start: PointerEvent, now: PointerEvent) -> Bool {
+  now.id == start.id
+    and (now.client_x - start.client_x).hypot(now.client_y - start.client_y) > tap_wobble_px
 }
 
 fn is_behind(stripe: Stripe) -> Bool { spotlight.highlight is :stripe(id) and id != stripe.id }

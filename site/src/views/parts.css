@@ -55,6 +55,9 @@ polyline {
   cursor: ns-resize;
 }
 
+/* This part would take every swipe for a drag. The slider still hears taps and the mouse. */
+.step input::-webkit-slider-container { pointer-events: none }
+
 .mark {
   position: absolute;
   left: calc(50% - 8px);
