@@ -3,25 +3,15 @@
 // site to Chromium, where speaker-checks.js plays it and reports back.
 import { spawn } from "node:child_process";
 import { once } from "node:events";
-import { existsSync } from "node:fs";
 import { mkdtemp, readFile, rm } from "node:fs/promises";
 import { createServer } from "node:http";
 import { tmpdir } from "node:os";
-import { basename, delimiter, extname, join } from "node:path";
+import { basename, join } from "node:path";
 import { json } from "node:stream/consumers";
+import { findChromium, flagsFor, sendFile } from "./chromium.mjs";
 
 const timeLimitMs = 240_000;
-const types = { ".html": "text/html", ".js": "text/javascript", ".svg": "image/svg+xml" };
 const checksPage = `<!doctype html><body><script type="module" src="speaker-checks.js"></script>`;
-
-function findChromium() {
-  const names = ["chromium", "chromium-browser", "google-chrome", "chrome-headless-shell"];
-  const folders = process.env.PATH.split(delimiter);
-  const paths = folders.flatMap(folder => names.map(name => join(folder, name)));
-  const found = process.env.CHROME_PATH ?? paths.find(path => existsSync(path));
-  if (!found) throw new Error("This needs Chromium, on PATH or in CHROME_PATH.");
-  return found;
-}
 
 // The page's clock stands still from before it loads, so it doesn't matter how long that takes.
 const stopClock = `<head><script src="/test/stop-clock.js"></script>`;
@@ -42,20 +32,13 @@ const server = createServer(async (request, response) => {
     return response.end();
   }
 
-  const path = new URL(request.url, "http://127.0.0.1").pathname.replace(/\/$/, "/index.html");
-  const body = await fileAt(path).catch(() => null);
-  response.writeHead(body ? 200 : 404, { "content-type": types[extname(path)] ?? "text/plain" });
-  response.end(body);
+  await sendFile(request, response, fileAt);
 });
 await once(server.listen(0, "127.0.0.1"), "listening");
 
 const profile = await mkdtemp(join(tmpdir(), "speaker-"));
 const browser = spawn(chromium, [
-  "--headless",
-  "--disable-background-networking",
-  `--user-data-dir=${profile}`,
-  // Root can't have Chromium's sandbox.
-  ...(process.getuid?.() === 0 ? ["--no-sandbox"] : []),
+  ...flagsFor(profile),
   `http://127.0.0.1:${server.address().port}/test/`,
 ], { stdio: "ignore", timeout: timeLimitMs });
 const closed = once(browser, "close");
