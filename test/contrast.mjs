@@ -7,9 +7,10 @@ import { mkdtemp, readFile, rm } from "node:fs/promises";
 import { createServer } from "node:http";
 import { tmpdir } from "node:os";
 import { join } from "node:path";
+import { setTimeout as sleep } from "node:timers/promises";
 import { findChromium, flagsFor, sendFile } from "./chromium.mjs";
 
-const timeLimitMs = 480_000;
+const timeLimitMs = 240_000;
 
 // Two pictures differ clearly if this many pixels differ by a contrast of 3 to 1.
 const fewestPixels = 20;
@@ -44,24 +45,27 @@ async function send(method, params, sessionId) {
 }
 
 // This runs in the page, which can decode a picture.
-async function countClearPixels(...pictures) {
+async function countClearPixels(pictures, boxes) {
   const [first, second] = await Promise.all(pictures.map(async base64 => {
     const bytes = Uint8Array.from(atob(base64), letter => letter.charCodeAt(0));
     const bitmap = await createImageBitmap(new Blob([bytes]));
     const pen = new OffscreenCanvas(bitmap.width, bitmap.height).getContext("2d");
     pen.drawImage(bitmap, 0, 0);
-    return pen.getImageData(0, 0, bitmap.width, bitmap.height).data;
+    return pen;
   }));
 
   const lightness = (pixels, at) => [0.2126, 0.7152, 0.0722]
     .reduce((sum, weight, channel) => sum + weight * (pixels[at + channel] / 255) ** 2.2, 0.05);
-  let count = 0;
-  for (let at = 0; at < first.length; at += 4) {
-    const ratio = lightness(first, at) / lightness(second, at);
-    if (Math.max(ratio, 1 / ratio) >= 3) count += 1;
-  }
+  return boxes.map(({ x, y, width, height }) => {
+    const [a, b] = [first, second].map(pen => pen.getImageData(x, y, width, height).data);
+    let count = 0;
+    for (let at = 0; at < a.length; at += 4) {
+      const ratio = lightness(a, at) / lightness(b, at);
+      if (Math.max(ratio, 1 / ratio) >= 3) count += 1;
+    }
 
-  return count;
+    return count;
+  });
 }
 
 // Opens the page in a fresh browser, in a window that's tall enough to show all of it.
@@ -81,35 +85,19 @@ async function open(scheme, isPhone) {
     return result.value;
   }
 
-  const count = selector => run(wanted => document.querySelectorAll(wanted).length, selector);
+  const onEach = (selector, code) =>
+    run(`wanted => [...document.querySelectorAll(wanted)].map(${code})`, selector);
+  const press = selector => run(wanted => document.querySelector(wanted).click(), selector);
 
-  // Runs `code` on one of the elements that match.
-  const on = (selector, place, code) =>
-    run(`(wanted, at) => (${code})(document.querySelectorAll(wanted)[at])`, selector, place);
-
-  async function waitFor(selector) {
-    while (await count(selector) === 0) await new Promise(resolve => setTimeout(resolve, 20));
+  async function waitFor(selector, words = "") {
+    const isThere = (wanted, text) => document.querySelector(wanted)?.textContent.includes(text);
+    while (!await run(isThere, selector, words)) await sleep(20);
   }
 
-  const boxOf = (selector, place) => on(selector, place, it => it.getBoundingClientRect().toJSON());
-
-  async function picture({ x, y, width, height }) {
+  async function picture() {
     await run(() => document.getAnimations().forEach(animation => animation.finish()));
-    return (await call("Page.captureScreenshot", { clip: { x, y, width, height, scale: 1 } })).data;
+    return (await call("Page.captureScreenshot")).data;
   }
-
-  // Whether this part of the window clearly changes as `flip` is run, which is then run again.
-  async function changes(box, flip) {
-    const before = await picture(box);
-    await flip();
-    const after = await picture(box);
-    await flip();
-    return await run(countClearPixels, before, after) >= fewestPixels;
-  }
-
-  const hide = (selector, place) =>
-    on(selector, place, it => { it.style.opacity = it.style.opacity ? "" : "0"; });
-  const press = (selector, place = 0) => on(selector, place, it => it.click());
 
   const [width, height] = isPhone ? [390, 2400] : [1280, 1600];
   const metrics = { width, height, deviceScaleFactor: 1, mobile: isPhone };
@@ -124,30 +112,53 @@ async function open(scheme, isPhone) {
   await call("Page.navigate", { url: `http://127.0.0.1:${server.address().port}/` });
   await waitFor("main");
   const close = () => send("Target.disposeBrowserContext", { browserContextId });
-  return { count, on, waitFor, boxOf, changes, hide, press, close };
+  return { run, onEach, press, waitFor, picture, close };
 }
 
-// Each check is about every element that matches, of which there have to be at least so many.
+const hide = it => { it.style.opacity = it.style.opacity ? "" : "0"; };
+
+// Each element that matches has to look clearly different after `flip`, which a second call undoes.
+// There have to be at least `fewest` of them, and `part` says where in its box to look.
 const checks = [
-  ["a switch looks different on and off", "[role=switch]", 4, async (page, ...which) =>
-    page.changes(await page.boxOf(...which), () => page.press(...which))],
-
-  ["a bar and the pad have an edge", ".log, .pad", 11, async (page, ...which) => {
-    // Nothing else is drawn in this strip down its left side.
-    const { x, y, height } = await page.boxOf(...which);
-    const side = { x, y: y + height / 4, width: 5, height: height / 2 };
-    return page.changes(side, () => page.hide(...which));
-  }],
-
-  ["a note of the tune shows", ".mark", 24, async (page, ...which) =>
-    page.changes(await page.boxOf(...which), () => page.hide(...which))],
-
-  ["a note would look different as the other player's", ".step", 24, async (page, ...which) => {
-    const swap = () => page.on(...which, it => {
-      for (const player of ["partner", "you"]) it.classList.toggle(player);
-    });
-    return page.changes(await page.boxOf(...which), swap);
-  }],
+  {
+    title: "a switch looks different on and off",
+    selector: "[role=switch]",
+    fewest: 4,
+    flip: it => it.click(),
+  },
+  {
+    title: "a bar and the pad have an edge",
+    selector: ".log, .pad",
+    fewest: 11,
+    flip: hide,
+    part: ({ x, y, height }) => ({ x, y: y + height / 4, width: 5, height: height / 2 }),
+  },
+  { title: "a note of the tune shows", selector: ".mark", fewest: 24, flip: hide },
+  {
+    title: "a note would look different as the other player's",
+    selector: ".step",
+    fewest: 24,
+    flip: it => ["partner", "you"].forEach(player => it.classList.toggle(player)),
+  },
+  {
+    title: "any shape with no words shows, but for a bar's glow, which has faded",
+    selector: "main span:empty:not(.glow)",
+    fewest: 29,
+    flip: hide,
+  },
+  {
+    title: "a player's sign shows before their name",
+    selector: ".tally",
+    fewest: 4,
+    flip: hide,
+    part: box => ({ ...box, width: 12 }),
+  },
+  {
+    title: "any button looks different when it's chosen",
+    selector: "[aria-pressed]",
+    fewest: 11,
+    flip: it => { it.ariaPressed = it.ariaPressed === "false"; },
+  },
 ];
 
 async function checkAll(scheme, isPhone) {
@@ -158,20 +169,21 @@ async function checkAll(scheme, isPhone) {
   await page.press(".transport .primary");
   await page.waitFor(".takes li");
 
-  // While a take is chosen, no switch starts the duet, so nothing else changes the pictures.
+  // While a take is chosen, no switch starts the duet, so the page comes to rest for each check.
   await page.press(".listen");
-  await page.waitFor(".choice");
 
-  for (const [title, selector, fewest, check] of checks) {
-    const count = await page.count(selector);
-    const failed = [];
-    for (let place = 0; place < count; place += 1) {
-      if (!await check(page, selector, place)) failed.push(place + 1);
-    }
+  for (const { title, selector, fewest, flip, part = box => box } of checks) {
+    await page.waitFor(".coach", "Press Play");
+    const boxes = await page.onEach(selector, it => it.getBoundingClientRect().toJSON());
+    const before = await page.picture();
+    await page.onEach(selector, flip);
+    const after = await page.picture();
+    await page.onEach(selector, flip);
 
-    const isOk = count >= fewest && failed.length === 0;
+    const counts = await page.run(countClearPixels, [before, after], boxes.map(part));
+    const isOk = counts.length >= fewest && counts.every(count => count >= fewestPixels);
     const about = `in ${scheme}, by ${isPhone ? "touch" : "mouse"}, ${title}`;
-    console.log(isOk ? `ok: ${about}` : `FAILED: ${about}: [${failed}] of ${count} ${selector}`);
+    console.log(isOk ? `ok: ${about}` : `FAILED: ${about}: the pixels that differ are ${counts}`);
     if (!isOk) process.exitCode = 1;
   }
 
