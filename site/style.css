@@ -36,3 +36,13 @@ kbd { border-color: #75635a; border-radius: 5px; color: inherit }
 
 /* A toast can hold a take's whole link, if the browser won't copy it. */
 .toast > span { max-height: 8lh; overflow-y: auto; overflow-wrap: anywhere }
+
+/* A high-contrast theme takes away backgrounds and shadows. So whatever is drawn by those alone has
+   a rule like this one beside its own, and test/contrast.mjs checks that it shows. */
+@media (forced-colors: active) {
+  main button[aria-pressed="true"] {
+    --muted-foreground: HighlightText;
+    color: HighlightText !important;
+    background: Highlight !important;
+  }
+}

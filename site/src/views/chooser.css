@@ -78,3 +78,8 @@ p, .players { color: var(--muted-foreground); font-size: 0.8rem }
   .choice strong { font-size: 0.9rem }
   .tallies { grid-template-columns: 1fr; line-height: 1.3 }
 }
+
+/* The signs keep the colors that they have on the hide. */
+@media (forced-colors: active) {
+  .tally::before { forced-color-adjust: none; box-shadow: 0 0 0 1.5px ButtonText }
+}

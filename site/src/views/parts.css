@@ -75,3 +75,13 @@ input:is(:hover, :focus-visible) + .mark { outline: 2px solid var(--hide); outli
 @media (max-width: 52rem) {
   .step .mark { scale: 0.7 }
 }
+
+/* The partner's notes and line are solid, and hers are hollow and dashed. */
+@media (forced-colors: active) {
+  .score { border-color: Canvas; outline: 1px solid CanvasText }
+  .current { outline: 1px dotted CanvasText; outline-offset: -1px }
+  polyline { stroke: CanvasText }
+  polyline.you { stroke-dasharray: 4 }
+  .mark { border: 3px solid CanvasText; background: Canvas }
+  .partner .mark { border-width: 8px }
+}

@@ -78,3 +78,8 @@ progress { position: absolute; bottom: 3px; left: 0.85rem; width: calc(100% - 1.
   /* The hide is small here, so this keeps clear of its highest notes. */
   .take-badge { top: -0.45rem; padding: 0 0.6rem; font-size: 0.8rem; line-height: 1.25rem }
 }
+
+/* The chosen take has the same color as this there, so it keeps clear of it. */
+@media (forced-colors: active) {
+  progress { bottom: 0 }
+}

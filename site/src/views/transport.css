@@ -31,3 +31,11 @@
 
 [aria-checked="true"] .track { background: var(--gold) }
 [aria-checked="true"] .track::before { translate: 0.85rem; background: var(--ink) }
+
+@media (forced-colors: active) {
+  .lamp, .track { forced-color-adjust: none }
+  .lamp, .on .lamp, .track::before { background: ButtonText }
+  .track { background: ButtonFace; box-shadow: 0 0 0 1px ButtonText }
+  [aria-checked="true"] .track { background: Highlight }
+  [aria-checked="true"] .track::before { background: HighlightText }
+}

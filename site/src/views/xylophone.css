@@ -100,3 +100,8 @@
   .suggested { bottom: 5%; scale: 0.8 }
   .pad br { display: none }
 }
+
+@media (forced-colors: active) {
+  .log, .pad { border: 2px solid ButtonText }
+  .glow { forced-color-adjust: none }
+}
