@@ -1,17 +1,25 @@
 import test_tabs { BoundingBox, BrowserTab, css, open_blank_tab, wait }
 import ../listening { FakeSpeaker, heard, heard_after }
 import ../reading { is_whole }
+import ../rules/links
+import ../rules/notes { Strike }
+import ../rules/takes { Take }
 import ../sound/speaker { Speaker }
 import ../taking { record_tap }
 
 with test_tabs, Speaker = FakeSpeaker {}
 
-fn open_with_take(width: Int, height: Int) -> BrowserTab {
+fn open_window(width: Int, height: Int) -> BrowserTab {
   tab = open_blank_tab()
   tab.add_touch_screen()
   tab.resize(width, height)
   tab.visit("/")
   tab.set_frame_rate(20)
+  tab
+}
+
+fn open_with_take(width: Int, height: Int) -> BrowserTab {
+  tab = open_window(width, height)
   record_tap(tab, "a")
   tab
 }
@@ -102,4 +110,47 @@ test "the touch that chooses a take doesn't also press what scrolls under her fi
   expect is_in_view(hide(tab), 700) and tab.is_visible("Pause")
   expect tab.attribute("Take 1", "aria-pressed") == "true"
   expect tab.attribute("Partner", "aria-pressed") == "false"
+}
+
+// Her partner strikes bar 7, she strikes bar 8 half a second later, and then the partner bar 1.
+fn shared_link() -> Text {
+  strikes = [
+    Strike { at: 0, bar: 7, player: :partner },
+    Strike { at: 500, bar: 8, player: :you },
+    Strike { at: 1000, bar: 1, player: :partner },
+  ]
+  "/?take={links.write(Take.from_strikes(strikes) else panic("it's in order"))}"
+}
+
+// Touches whichever button says Play and is wholly in view, without scrolling to it.
+fn touch_play_in_view(tab: BrowserTab, window_height: Int) {
+  in_view =
+    tab.bounding_boxes(css("button", text: "Play")).filter(it => is_in_view(it, window_height))
+  expect not in_view.is_empty()
+  (button, main) = (in_view[0], tab.bounding_box(css("main")))
+  tab.finger_down(css("main"), button.x + 12.0 - main.x, button.y + 12.0 - main.y)
+  tab.finger_up()
+}
+
+fn expect_plays_in_view(tab: BrowserTab, window_height: Int) {
+  earlier = heard().size
+  wait(1s)
+  expect is_in_view(hide(tab), window_height) and heard().size == earlier
+  touch_play_in_view(tab, window_height)
+  for _ in 0..3 {
+    wait(500ms)
+    expect is_in_view(hide(tab), window_height)
+  }
+
+  expect heard_after(earlier) == [(0, 7), (500, 8), (1000, 1)]
+}
+
+test "a shared take opens in silence, with the whole hide and a Play button in view" {
+  set_time_limit(120s)
+  (width, height) = each((320, 568), (360, 640), (390, 700))
+  tab = open_window(width, height)
+  tab.visit(shared_link())
+  wait(1s)
+  expect heard().is_empty()
+  expect_plays_in_view(tab, height)
 }
