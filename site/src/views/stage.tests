@@ -154,3 +154,27 @@ test "a shared take opens in silence, with the whole hide and a Play button in v
   expect heard().is_empty()
   expect_plays_in_view(tab, height)
 }
+
+test "in any upright window, whenever a shared take asks for Play, that's in view with the hide" {
+  set_time_limit(120s)
+
+  // These are the narrowest, the squarest, and those on each side of the change of layout.
+  (width, height) = each((320, 568), (568, 568), (832, 832), (833, 833), (1300, 1300))
+  tab = open_window(width, height)
+
+  // The tunes that she has changed are listed above the hide, and push it down.
+  for _ in 0..each(0, 14) {
+    tab.press_in(css(".tunes button:last-child"), "enter")
+    tab.press_in(css(".step:nth-of-type(2) input"), "home")
+    tab.press("up")
+    tab.press("end")
+  }
+
+  tab.visit(shared_link())
+
+  // It asks as it opens, and again when it has ended.
+  for _ in 0..2 {
+    expect tab.has_text(css(".coach"), "Press Play")
+    expect_plays_in_view(tab, height)
+  }
+}
