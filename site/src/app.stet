@@ -15,7 +15,7 @@ import ./views/hide { Hide, Preview }
 import ./views/parts { Parts, TunePicker }
 import ./views/silence { SilenceNotice }
 import ./views/stage { Sight, Stage, WindowSight }
-import ./views/takes { TakeBadge, Takes }
+import ./views/takes { PlayShared, TakeBadge, Takes }
 import ./views/transport { Transport }
 import ./views/xylophone { Pad, Xylophone }
 
@@ -53,6 +53,7 @@ view Page() {
       <Stage>
         if session.has_begun { <Hide/> } else { <Preview/><Welcome/> }
         <TakeBadge/>
+        <PlayShared/>
       </Stage>
       <Chooser/>
     </div>

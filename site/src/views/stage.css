@@ -1,2 +1,3 @@
-/* The margin leaves room for a take's badge, which hangs over the top on a phone. */
-.stage { position: relative; scroll-margin-top: 0.75rem }
+/* The margins leave room for a take's badge, which hangs over the top on a phone, and for a scroll
+   that stops at a whole pixel. */
+.stage { position: relative; scroll-margin-block: 0.75rem }

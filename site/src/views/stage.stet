@@ -20,6 +20,14 @@ pub action bring_into_sight() {
   if not Sight.shows_any_of_stage() { Window.scroll_into_view("stage") }
 }
 
+// It waits a frame, so that the page has been laid out.
+pub action bring_all_into_sight() {
+  skip if running
+
+  _ = await Window.next_frame()
+  Window.scroll_into_view("stage")
+}
+
 pub data WindowSight {}
 
 pub WindowSight is Sight {

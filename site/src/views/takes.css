@@ -74,9 +74,23 @@ progress { position: absolute; bottom: 3px; left: 0.85rem; width: calc(100% - 1.
 
 .recording { background: var(--recording) }
 
+.play-shared {
+  position: absolute;
+  top: calc(50% - 2rem);
+  right: 2rem;
+  flex-direction: column;
+  gap: 0.15rem;
+  width: 4rem;
+  height: 4rem;
+  padding: 0;
+  outline-color: var(--ink);
+  box-shadow: 0 0 0 2px var(--ink);
+}
+
 @media (max-width: 52rem) {
   /* The hide is small here, so this keeps clear of its highest notes. */
   .take-badge { top: -0.45rem; padding: 0 0.6rem; font-size: 0.8rem; line-height: 1.25rem }
+  .play-shared { right: 0.35rem }
 }
 
 /* The chosen take has the same color as this there, so it keeps clear of it. */

@@ -98,6 +98,27 @@ pub view TakeBadge() {
   }
 }
 
+// Someone who has opened a link may not have the other Play in view. This one lies where the hide
+// is empty, ahead of the notes.
+pub view PlayShared() {
+  if shelf.shared is some(entry) and session.chosen_take?.id == entry.id and not session.is_playing {
+    <button
+      class="primary play-shared"
+      aria-label="Play {entry.name}"
+      on.click={session.toggle_playing()}
+    >
+      <Icon name={icons.play}/>"Play"
+    </button>
+  }
+}
+
+// Her own tunes are listed above the hide, and may have pushed some of it out of sight.
+task show_shared_take {
+  run while shelf.shared is not none
+
+  stage.bring_all_into_sight()
+}
+
 fn seconds(ms: Int) -> Text {
   tenths = (ms + 50) / 100
   "{tenths / 10}.{tenths % 10}"
