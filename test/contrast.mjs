@@ -15,12 +15,16 @@ const timeLimitMs = 240_000;
 // Two pictures differ clearly if this many pixels differ by a contrast of 3 to 1.
 const fewestPixels = 20;
 
+// Headless Chromium otherwise tells the page that nothing can hover.
+const withMouse = "--blink-settings=primaryHoverType=2,availableHoverTypes=2";
+
 const server = createServer((request, response) =>
   sendFile(request, response, path => readFile(join(process.env.SITE, path))));
 await once(server.listen(0, "127.0.0.1"), "listening");
 
 const profile = await mkdtemp(join(tmpdir(), "contrast-"));
-const browser = spawn(findChromium(), [...flagsFor(profile), "--remote-debugging-pipe"], {
+const flags = [...flagsFor(profile), "--remote-debugging-pipe", withMouse];
+const browser = spawn(findChromium(), flags, {
   stdio: ["ignore", "ignore", "ignore", "pipe", "pipe"],
   timeout: timeLimitMs,
 });
@@ -111,6 +115,10 @@ async function open(scheme, isPhone) {
   });
   await call("Page.navigate", { url: `http://127.0.0.1:${server.address().port}/` });
   await waitFor("main");
+  if (await run(() => matchMedia("(hover: none)").matches) !== isPhone) {
+    throw new Error("The page can't tell whether it has a mouse.");
+  }
+
   const close = () => send("Target.disposeBrowserContext", { browserContextId });
   return { run, onEach, press, waitFor, picture, close };
 }
