@@ -68,6 +68,15 @@ test "an offer that a change has ended doesn't come back when the note is moved 
   expect offers(tab).is_empty() and score(tab) == "711822918700711822716600"
 }
 
+test "a bar that's written into her part ends the offer, unless it was there already" {
+  tab = restore_waterhole()
+  tab.click("Write the bars I strike into my part")
+  tab.press("space")
+  expect offers(tab) == ["Restored Waterhole."]
+  tab.press("g")
+  expect offers(tab).is_empty() and tab.is_enabled("Restore the tune")
+}
+
 test "a Restore in a second window is offered there alone, and brings back the newer changes" {
   first = restore_waterhole()
   for note in ["Your note 5", "Your note 6"] { first.type(note, "3") }
