@@ -101,7 +101,9 @@ pub view TakeBadge() {
 // Someone who has opened a link may not have the other Play in view. This one lies where the hide
 // is empty, ahead of the notes.
 pub view PlayShared() {
-  if shelf.shared is some(entry) and session.chosen_take?.id == entry.id and not session.is_playing {
+  if shelf.shared is some(entry)
+      and session.chosen_take?.id == entry.id
+      and not session.is_playing {
     <button
       class="primary play-shared"
       aria-label="Play {entry.name}"
