@@ -104,3 +104,20 @@ test "random use never breaks the page" {
   set_time_limit(180s)
   open_tab("/").run_random_steps(30)
 }
+
+test "Just listen starts at 190, and the speed then rises" {
+  tab = open_tab("/")
+  tab.click("Just listen")
+  expect speed(tab) == "190"
+  wait(3s)
+  expect speed(tab) == "210"
+}
+
+test "Just listen keeps a speed that she has set" {
+  tab = open_tab("/")
+  tab.type("Speed", "120")
+  tab.click("Just listen")
+  expect speed(tab) == "120"
+  wait(3s)
+  expect speed(tab) == "120" and heard().size == 6
+}

@@ -3,11 +3,9 @@ import test_tabs { BrowserTab, css, open_tab, wait }
 import ./listening { FakeSpeaker, heard, heard_after }
 import ./playing { Step, open_session, take_step }
 import ./reading { dots_by_stripe }
-import ./rules/links
 import ./rules/notes { Strike }
-import ./rules/takes { Take }
 import ./sound/speaker { Speaker }
-import ./taking { AlwaysInSight, hear_out, record_tap, wait_for_the_end }
+import ./taking { AlwaysInSight, hear_out, link_to, record_tap, wait_for_the_end }
 import ./views/stage { Sight }
 
 with test_tabs, Speaker = FakeSpeaker {}, Sight = AlwaysInSight {}
@@ -145,7 +143,7 @@ test "the longest link is evened out from end to end" {
     Strike { at: 60 * i - 60 + 37 * i % 121, bar: 7 * i % 10, player: :you }
   })
 
-  tab = open_tab("/?take={links.write(Take.from_strikes(strikes) else panic("it's in order"))}")
+  tab = open_tab(link_to(strikes))
   tab.set_frame_rate(10)
   for target in ["Double speed", switch] { tab.click(target) }
 

@@ -1,12 +1,12 @@
 // Listening back to a take, and leaving it.
 import sim { always }
-import test_tabs { BrowserTab, css, wait }
+import test_tabs { BrowserTab, css, open_tab, wait }
 import ./listening { FakeSpeaker, heard, heard_after, latest_gains }
 import ./reading { dots_by_stripe, score, speed, stripe_names }
 import ./sound/speaker { Speaker }
 import ./taking {
-  AlwaysInSight, hear_out, play_three_taps, record_waterhole, sizes, start_recording, three_taps,
-  wait_for_the_end,
+  AlwaysInSight, hear_out, long_link, long_take, play_three_taps, record_waterhole, sizes,
+  start_recording, three_taps, wait_for_the_end,
 }
 import ./views/stage { Sight }
 
@@ -195,4 +195,31 @@ test "a highlight carries over from the duet to a take, and back" {
   tab.click("Play")
   wait(2s)
   expect latest_gains(8).all(((bar, gain)) => gain == (if bar > 4 { 0.09 } else { 1.0 }))
+}
+
+test "choosing the pace that's set already doesn't start a take over, playing or paused" {
+  tab = open_tab(long_link())
+  tab.click("Play Shared take")
+  wait(2s)
+  tab.click("As played")
+  wait(1s)
+  expect heard() == long_take()[..6]
+
+  tab.click("Pause")
+  expect badge(tab) == ["Shared take, 2.7 of 9.5 s"]
+  tab.click("As played")
+  wait(2s)
+  expect badge(tab) == ["Shared take, 2.7 of 9.5 s"] and heard().size == 6
+  expect tab.texts(css(".transport .primary")) == ["Play"]
+}
+
+test "the pad says that it ends a take, and a tap on it begins the duet" {
+  tab = open_tab(long_link())
+  expect tab.texts(css(".timing")) == ["A tap ends the take"] and tab.count(css(".suggested")) == 0
+  expect badge(tab) == ["Shared take, 0.0 of 9.5 s"]
+  tab.click("Your next note")
+  expect badge(tab).is_empty()
+  wait(350ms)
+  expect heard() == [(0, 0), (400, 7)]
+  expect tab.texts(css(".timing")) == ["In the gap"] and tab.count(css(".suggested")) == 1
 }

@@ -1,8 +1,11 @@
 import test_tabs { css, open_tab, wait }
-import ./listening { FakeSpeaker, heard }
+import ./listening { FakeSpeaker, heard, heard_after }
 import ./rules/notes { Strike }
 import ./sound/speaker { Speaker }
-import ./taking { AlwaysInSight, hear_out, listed, play_three_taps, record_tap, three_taps }
+import ./taking {
+  AlwaysInSight, hear_out, link_to, listed, long_link, long_take, play_three_taps, record_tap,
+  sizes, three_taps, wait_for_the_end,
+}
 import ./views/stage { Sight }
 
 with test_tabs, Speaker = FakeSpeaker {}, Sight = AlwaysInSight {}
@@ -150,8 +153,41 @@ test "the longest link plays all of its 1,000 notes" {
   set_time_limit(180s)
   strikes =
     List.filled_by(1000, i => Strike { at: i * 60_000 / 999, bar: 7 * i % 10, player: :you })
-  tab = open_tab("/?take={links.write(Take.from_strikes(strikes) else panic("it's in order"))}")
+  tab = open_tab(link_to(strikes))
   tab.set_frame_rate(10)
   tab.click("Double speed")
   expect hear_out(tab, "Play") == strikes.map(strike => (strike.at / 2, Int(strike.bar)))
+}
+
+test "a link can hold both a take and a tune, and the duet then plays that tune" {
+  tab = open_tab("/?take=aaaahaccgsz&tune=911822918700711822716600")
+  expect tab.texts(css(".tunes [aria-pressed=true]")) == ["Shared tune"]
+  expect tab.texts(css(".coach")) == ["Paused. Press Play to hear Shared take."]
+  expect listed(tab) == ["Shared take"] and sizes(tab) == ["2 notes, 0.6 seconds"]
+  expect tab.texts(css(".takes li button")).size == 2 and not tab.is_visible("Delete Shared take")
+  expect tab.is_visible("Play Shared take")
+
+  tab.click("Back to playing")
+  expect not tab.is_visible("Play Shared take") and listed(tab) == ["Shared take"]
+  tab.click("Play")
+  wait(500ms)
+  expect heard() == [(0, 9)] and tab.count(css(".stripe .dot.partner")) == 1
+}
+
+test "a shared take doesn't count toward the 20, and plays on if Record is refused" {
+  set_time_limit(120s)
+  tab = open_tab("/")
+  for _ in 0..19 { record_tap(tab, "a") }
+
+  tab.visit(long_link())
+  record_tap(tab, "a")
+  expect listed(tab) == ["Shared take"] + first_names(20)
+
+  earlier = heard().size
+  tab.click("Shared take")
+  wait(1s)
+  tab.press("r")
+  expect tab.texts(css(".toast > span")) == ["Delete a take to make room."]
+  wait_for_the_end(tab)
+  expect heard_after(earlier) == long_take()
 }

@@ -1,6 +1,9 @@
 // Helpers that record takes on the page, and read back the list of them.
 import test_tabs { BrowserTab, css, open_tab, wait }
 import ./listening { heard, heard_after }
+import ./rules/links
+import ./rules/notes { Strike }
+import ./rules/takes { Take }
 import ./views/stage { Sight }
 
 // With this, a test can choose a take in the simulated browser, which has no layout.
@@ -70,4 +73,15 @@ pub fn wait_for_the_end(tab: BrowserTab) {
   }
 
   panic("no take is this long")
+}
+
+// The times and bars of a take of 20 notes, half a second apart.
+pub fn long_take() -> List<(Int, Int)> { List.filled_by(20, i => (500 * i, 3 * i % 10)) }
+
+pub fn long_link() -> Text {
+  link_to(long_take().map(((at, bar)) => Strike { at, bar, player: :partner }))
+}
+
+pub fn link_to(strikes: [Strike]) -> Text {
+  "/?take={links.write(Take.from_strikes(strikes) else panic("it's in order"))}"
 }

@@ -1,11 +1,9 @@
 import test_tabs { BoundingBox, BrowserTab, css, open_blank_tab, wait }
 import ../listening { FakeSpeaker, heard, heard_after }
 import ../reading { is_whole }
-import ../rules/links
 import ../rules/notes { Strike }
-import ../rules/takes { Take }
 import ../sound/speaker { Speaker }
-import ../taking { record_tap }
+import ../taking { link_to, record_tap }
 
 with test_tabs, Speaker = FakeSpeaker {}
 
@@ -114,12 +112,11 @@ test "the touch that chooses a take doesn't also press what scrolls under her fi
 
 // Her partner strikes bar 7, she strikes bar 8 half a second later, and then the partner bar 1.
 fn shared_link() -> Text {
-  strikes = [
+  link_to([
     Strike { at: 0, bar: 7, player: :partner },
     Strike { at: 500, bar: 8, player: :you },
     Strike { at: 1000, bar: 1, player: :partner },
-  ]
-  "/?take={links.write(Take.from_strikes(strikes) else panic("it's in order"))}"
+  ])
 }
 
 // Touches whichever button says Play and is wholly in view, without scrolling to it.

@@ -138,3 +138,13 @@ test "a bar glows from when the partner strikes it, and not before" {
   wait(400ms)
   expect tab.count(css(".glow")) == 0
 }
+
+test "a hold ends when she presses Command, since a Mac then never reports the key's release" {
+  tab = open_steady()
+  tab.key_down("g")
+  wait(1s)
+  tab.key_down("meta")
+  wait(2s)
+  expect tab.is_visible("Pause")
+  expect tab.count(css(".stripe .dot.partner")) == 4 and tab.count(css(".stripe .dot.you")) == 2
+}
