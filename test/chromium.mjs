@@ -1,10 +1,47 @@
 // What the scripts share to start Chromium and serve it the built site.
+import { spawn } from "node:child_process";
+import { once } from "node:events";
 import { existsSync } from "node:fs";
+import { mkdtemp, readFile, rm } from "node:fs/promises";
+import { createServer } from "node:http";
+import { tmpdir } from "node:os";
 import { delimiter, extname, join } from "node:path";
 
+const timeLimitMs = 240_000;
 const types = { ".html": "text/html", ".js": "text/javascript", ".svg": "image/svg+xml" };
 
-export function findChromium() {
+export const siteFile = path => readFile(join(process.env.SITE, path));
+
+export async function sendFile(request, response, fileAt = siteFile) {
+  const path = new URL(request.url, "http://127.0.0.1").pathname.replace(/\/$/, "/index.html");
+  const body = await fileAt(path).catch(() => null);
+  response.writeHead(body ? 200 : 404, { "content-type": types[extname(path)] ?? "text/plain" });
+  response.end(body);
+}
+
+// Runs `use` with a server and a Chromium that has a new profile, and then removes all three.
+// `argumentsFor` is given the server's origin, and returns the rest of Chromium's arguments.
+export async function withChromium({ respond = sendFile, argumentsFor, stdio = "ignore" }, use) {
+  const chromium = findChromium();
+  const server = createServer(respond);
+  await once(server.listen(0, "127.0.0.1"), "listening");
+  const origin = `http://127.0.0.1:${server.address().port}`;
+
+  const profile = await mkdtemp(join(tmpdir(), "stripes-"));
+  const args = [...flagsFor(profile), ...argumentsFor(origin)];
+  const browser = spawn(chromium, args, { stdio, timeout: timeLimitMs });
+  const closed = once(browser, "close");
+  try {
+    return await use({ origin, browser, closed });
+  } finally {
+    browser.kill();
+    await closed;
+    server.close();
+    await rm(profile, { recursive: true, force: true, maxRetries: 10 });
+  }
+}
+
+function findChromium() {
   const names = ["chromium", "chromium-browser", "google-chrome", "chrome-headless-shell"];
   const folders = process.env.PATH.split(delimiter);
   const paths = folders.flatMap(folder => names.map(name => join(folder, name)));
@@ -13,7 +50,7 @@ export function findChromium() {
   return found;
 }
 
-export function flagsFor(profile) {
+function flagsFor(profile) {
   return [
     "--headless",
     "--disable-background-networking",
@@ -21,11 +58,4 @@ export function flagsFor(profile) {
     // Root can't have Chromium's sandbox.
     ...(process.getuid?.() === 0 ? ["--no-sandbox"] : []),
   ];
-}
-
-export async function sendFile(request, response, fileAt) {
-  const path = new URL(request.url, "http://127.0.0.1").pathname.replace(/\/$/, "/index.html");
-  const body = await fileAt(path).catch(() => null);
-  response.writeHead(body ? 200 : 404, { "content-type": types[extname(path)] ?? "text/plain" });
-  response.end(body);
 }

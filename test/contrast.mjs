@@ -1,16 +1,8 @@
 #!/usr/bin/env node
 // Checks what the built page shows in a high-contrast theme, which a page test can't turn on. It
 // drives Chromium by its DevTools protocol, and compares pictures of the page.
-import { spawn } from "node:child_process";
-import { once } from "node:events";
-import { mkdtemp, readFile, rm } from "node:fs/promises";
-import { createServer } from "node:http";
-import { tmpdir } from "node:os";
-import { join } from "node:path";
 import { setTimeout as sleep } from "node:timers/promises";
-import { findChromium, flagsFor, sendFile } from "./chromium.mjs";
-
-const timeLimitMs = 240_000;
+import { withChromium } from "./chromium.mjs";
 
 // Two pictures differ clearly if this many pixels differ by a contrast of 3 to 1.
 const fewestPixels = 20;
@@ -18,34 +10,25 @@ const fewestPixels = 20;
 // Headless Chromium otherwise tells the page that nothing can hover.
 const withMouse = "--blink-settings=primaryHoverType=2,availableHoverTypes=2";
 
-const server = createServer((request, response) =>
-  sendFile(request, response, path => readFile(join(process.env.SITE, path))));
-await once(server.listen(0, "127.0.0.1"), "listening");
+// Returns a function that sends a command down Chromium's pipe, and waits for its result.
+function connect(browser, closed) {
+  const awaited = [];
+  let unread = "";
+  browser.stdio[4].setEncoding("utf8").on("data", text => {
+    const messages = (unread + text).split("\0");
+    unread = messages.pop();
+    for (const message of messages.map(each => JSON.parse(each))) awaited[message.id]?.(message);
+  });
 
-const profile = await mkdtemp(join(tmpdir(), "contrast-"));
-const flags = [...flagsFor(profile), "--remote-debugging-pipe", withMouse];
-const browser = spawn(findChromium(), flags, {
-  stdio: ["ignore", "ignore", "ignore", "pipe", "pipe"],
-  timeout: timeLimitMs,
-});
-const closed = once(browser, "close");
-
-const awaited = [];
-let unread = "";
-browser.stdio[4].setEncoding("utf8").on("data", text => {
-  const messages = (unread + text).split("\0");
-  unread = messages.pop();
-  for (const message of messages.map(each => JSON.parse(each))) awaited[message.id]?.(message);
-});
-
-async function send(method, params, sessionId) {
-  const { promise, resolve } = Promise.withResolvers();
-  const id = awaited.push(resolve) - 1;
-  browser.stdio[3].write(`${JSON.stringify({ id, method, params, sessionId })}\0`);
-  const stopped = closed.then(() => ({ error: { message: "Chromium stopped or timed out" } }));
-  const { result, error } = await Promise.race([promise, stopped]);
-  if (error) throw new Error(`${method}: ${error.message}`);
-  return result;
+  return async (method, params, sessionId) => {
+    const { promise, resolve } = Promise.withResolvers();
+    const id = awaited.push(resolve) - 1;
+    browser.stdio[3].write(`${JSON.stringify({ id, method, params, sessionId })}\0`);
+    const stopped = closed.then(() => ({ error: { message: "Chromium stopped or timed out" } }));
+    const { result, error } = await Promise.race([promise, stopped]);
+    if (error) throw new Error(`${method}: ${error.message}`);
+    return result;
+  };
 }
 
 // This runs in the page, which can decode a picture.
@@ -73,7 +56,7 @@ async function countClearPixels(pictures, boxes) {
 }
 
 // Opens the page in a fresh browser, in a window that's tall enough to show all of it.
-async function open(scheme, isPhone) {
+async function open(send, origin, scheme, isPhone) {
   const { browserContextId } = await send("Target.createBrowserContext");
   const { targetId } = await send("Target.createTarget", { url: "about:blank", browserContextId });
   const { sessionId } = await send("Target.attachToTarget", { targetId, flatten: true });
@@ -113,7 +96,7 @@ async function open(scheme, isPhone) {
       { name: "prefers-color-scheme", value: scheme },
     ],
   });
-  await call("Page.navigate", { url: `http://127.0.0.1:${server.address().port}/` });
+  await call("Page.navigate", { url: `${origin}/` });
   await waitFor("main");
   if (await run(() => matchMedia("(hover: none)").matches) !== isPhone) {
     throw new Error("The page can't tell whether it has a mouse.");
@@ -169,8 +152,8 @@ const checks = [
   },
 ];
 
-async function checkAll(scheme, isPhone) {
-  const page = await open(scheme, isPhone);
+async function checkAll(send, origin, scheme, isPhone) {
+  const page = await open(send, origin, scheme, isPhone);
   await page.press(".record");
   await page.press(".log");
   await page.waitFor(".choice");
@@ -198,13 +181,13 @@ async function checkAll(scheme, isPhone) {
   await page.close();
 }
 
-try {
+const options = {
+  argumentsFor: () => ["--remote-debugging-pipe", withMouse],
+  stdio: ["ignore", "ignore", "ignore", "pipe", "pipe"],
+};
+await withChromium(options, async ({ origin, browser, closed }) => {
+  const send = connect(browser, closed);
   for (const scheme of ["light", "dark"]) {
-    for (const isPhone of [false, true]) await checkAll(scheme, isPhone);
+    for (const isPhone of [false, true]) await checkAll(send, origin, scheme, isPhone);
   }
-} finally {
-  browser.kill();
-  await closed;
-  server.close();
-  await rm(profile, { recursive: true, force: true, maxRetries: 10 });
-}
+});
