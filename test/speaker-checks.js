@@ -1,5 +1,5 @@
 // What the page has to sound like. speaker.mjs runs this in Chromium.
-import { record, samplesPerMs } from "./studio.js";
+import { check, record, report, samplesPerMs } from "./studio.js";
 
 // Five equal steps to the octave.
 const barHz = [220, 253, 290, 333, 383, 440, 505, 581, 667, 766];
@@ -14,14 +14,6 @@ const slackMs = 12;
 
 // A note is recognized by this much of its start.
 const knockMs = 60;
-
-const results = [];
-
-// The other checks rely on the sounds that the first one records.
-async function check(title, body) {
-  if (results[0]?.failure) return;
-  results.push({ title, failure: await body().then(() => null, error => String(error)) });
-}
 
 // Says which of a check's cases has failed.
 function about(what, body) {
@@ -460,4 +452,4 @@ await check("ten taps on one bar, evened into one moment, don't clip", async () 
   expectWithin(0.5, 1, peak(part(wave, 2800, 5500)), "the level of the ten");
 });
 
-await fetch("report", { method: "POST", body: JSON.stringify(results) });
+await report();

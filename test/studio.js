@@ -55,9 +55,9 @@ function nextTurn() {
 }
 
 // Opens the page afresh, lets `play` use it, and returns the samples since its audio began.
-export async function record(lengthMs, play) {
+export async function record(lengthMs, play, address = "/") {
   const frame = document.body.appendChild(document.createElement("iframe"));
-  frame.src = "/";
+  frame.src = address;
   while (!frame.contentDocument?.querySelector("main")) {
     await new Promise(resolve => setTimeout(resolve, 10));
   }
@@ -99,7 +99,25 @@ export async function record(lengthMs, play) {
       await nextTurn();
     },
 
+    // The key's release is never reported.
+    async holdKey(key, code) {
+      main.dispatchEvent(new page.KeyboardEvent("keydown", { key, code, bubbles: true }));
+      await nextTurn();
+    },
+
+    async loseFocus() {
+      page.dispatchEvent(new page.FocusEvent("blur"));
+      await nextTurn();
+    },
+
+    refuseToCopy() {
+      const refusal = new page.DOMException("Write permission denied.", "NotAllowedError");
+      page.navigator.clipboard.writeText = () => page.Promise.reject(refusal);
+    },
+
     shows(words) { return main.textContent.includes(words); },
+
+    texts(selector) { return [...main.querySelectorAll(selector)].map(it => it.textContent); },
 
     async setSpeed(speed) {
       const slider = main.querySelector("[aria-label=Speed]");
@@ -133,3 +151,13 @@ export async function record(lengthMs, play) {
   frame.remove();
   return samples;
 }
+
+const results = [];
+
+// Later checks may rely on what the first one records, so they're left out if it fails.
+export async function check(title, body) {
+  if (results[0]?.failure) return;
+  results.push({ title, failure: await body().then(() => null, error => String(error)) });
+}
+
+export const report = () => fetch("report", { method: "POST", body: JSON.stringify(results) });
