@@ -4,6 +4,7 @@ import ./rules/duet { Hold }
 import ./rules/mix { Highlight }
 import ./rules/notes { Bar }
 import ./session
+import ./session/fingers
 import ./spotlight
 
 // The bars lie along the home row. These are the keys' positions, whatever the layout.
@@ -44,7 +45,7 @@ fn hold_for(code: Str) -> Hold? {
 
 pub fn key_down(event: KeyEvent) {
   // A Mac never reports a key that's let go while Command is down.
-  if event.meta { session.lift_all() }
+  if event.meta { fingers.lift_all() }
   if event.ctrl or event.alt or event.meta { return }
   if hold_for(event.code) is some(hold) {
     event.prevent_default()

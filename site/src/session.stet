@@ -2,11 +2,14 @@
 import ./library
 import ./recorder
 import ./rules/duet as duets { Duet, Hold }
-import ./rules/hands as fingers { Finger, Hands }
-import ./rules/notes { Bar, Note, Strike }
+import ./rules/hands { Finger }
+import ./rules/notes { Note, Strike }
 import ./rules/playback as playing_back { Pace, Playback }
 import ./rules/stripes as striping
-import ./rules/tunes { Pulse, Tune }
+import ./rules/tunes { Tune }
+import ./session/clock
+import ./session/fingers
+import ./session/scribe
 import ./shelf { Listed }
 import ./sound/speaker { Speaker }
 import ./spotlight
@@ -14,11 +17,9 @@ import ./spotlight
 const demonstration_speed = 190
 
 pub var duet = Duet()
-pub var hands = Hands()
 pub var has_begun = false
 pub var is_playing = false
 pub var is_hands_free = false
-pub var is_writing = false
 pub var has_sound = true
 
 // While she listens to a take, it plays in place of the duet.
@@ -27,12 +28,6 @@ pub var playback: Playback? = none
 pub var pace = Pace.as_played
 pub var is_evened = false
 pub live is_listening = @playback is not none
-
-// What the speaker's clock reads at `now`. A pause can put this slightly in the future.
-var updated_at = 0
-
-// The bars that she has just struck, which are to go into her part.
-var unwritten = List<(Pulse, Bar)>()
 
 // The duet changes in every frame, so this keeps the stripes from being gathered as often.
 pub live woven = @playback?.woven else @duet.woven
@@ -45,8 +40,7 @@ pub fn play() {
   @has_sound = Speaker.switch_on()
 
   // A take's next note may be due at once, so the speaker needs time to be given it.
-  notice_ms = if @is_listening { duets.lookahead_ms } else { 0 }
-  @updated_at = max(@updated_at, speaker.clock_ms() + notice_ms)
+  clock.resume(if @is_listening { duets.lookahead_ms } else { 0 })
   @is_playing = true
   @has_begun = true
 }
@@ -60,13 +54,11 @@ pub fn demonstrate() {
 
 pub fn pause() {
   @is_playing = false
-  @updated_at += if edit @playback is some(under_way) {
-    under_way.come_to_rest()
-  } else {
-    @duet.come_to_rest()
-  }
+  clock.skip(
+    if edit @playback is some(under_way) { under_way.come_to_rest() } else { @duet.come_to_rest() }
+  )
 
-  lift_all()
+  fingers.lift_all()
   recorder.pause()
 }
 
@@ -106,7 +98,7 @@ pub fn toggle_evening() {
     identical(@duet, old @duet)
       and @playback is none
       and @is_playing == old @is_playing
-      and @updated_at == old @updated_at
+      and clock.updated_at == old clock.updated_at
       and recorder.pause never called
       and recorder.stop never called
   }
@@ -173,17 +165,15 @@ pub fn tap(hold: Hold) {
 
 pub fn press(finger: Finger, hold: Hold) {
   tap(hold)
-  @hands.press(finger, hold, @duet.now)
+  fingers.press(finger, hold, @duet.now)
 }
 
 pub fn lift(finger: Finger) {
-  @hands.lift(finger)
+  fingers.lift(finger)
 
   // A phone may not allow sound until the first touch has ended.
   if @is_playing { @has_sound = Speaker.switch_on() }
 }
-
-pub fn lift_all() { @hands = Hands() }
 
 // Once she has chosen a speed, it stays there.
 pub fn set_speed(speed: duets.Speed) {
@@ -193,18 +183,9 @@ pub fn set_speed(speed: duets.Speed) {
 
 pub fn toggle_speeding_up() { @duet.is_speeding_up = not @duet.is_speeding_up }
 
-pub fn toggle_writing() { @is_writing = not @is_writing }
-
 pub fn toggle_hands_free() {
   @is_hands_free = not @is_hands_free
   if @is_hands_free and not @is_listening { play() }
-}
-
-// Returns how long it has been since the last reading.
-fn read_clock() -> Int {
-  elapsed = max(0, speaker.clock_ms() - @updated_at)
-  @updated_at += elapsed
-  elapsed
 }
 
 fn catch_up() {
@@ -215,9 +196,9 @@ fn catch_up() {
     none => perform never called
   }
 
-  elapsed = read_clock()
+  elapsed = clock.tick()
   resting: Hold = if @is_hands_free { :part } else { :nothing }
-  if @duet.advance(elapsed, library.tune, @hands.held(@duet.now) else resting) is some(id) {
+  if @duet.advance(elapsed, library.tune, fingers.hands.held(@duet.now) else resting) is some(id) {
     perform(id)
   }
 }
@@ -230,7 +211,7 @@ fn perform(id: Int) {
       played.id == id
         and struck_id == id
         and struck_bar == played.bar
-        and struck_at - old @updated_at == played.at - old @duet.now
+        and struck_at - old clock.updated_at == played.at - old @duet.now
     }
   }
 
@@ -245,9 +226,7 @@ fn perform(id: Int) {
   heard = as_heard(note)
   spotlight.strike(note, heard.at)
   recorder.hear(heard)
-  if @is_writing and note.player == :you {
-    @unwritten.push((tunes.offbeat_of(@duet.beat.number), note.bar))
-  }
+  scribe.hear(note, @duet.beat.number)
 }
 
 fn catch_up_take() {
@@ -258,12 +237,12 @@ fn catch_up_take() {
     last Playback.advance returned handed_out
       and given == handed_out
       and @playback is some(moved)
-      and start + moved.now == @updated_at
+      and start + moved.now == clock.updated_at
   }
 
-  elapsed = read_clock()
+  elapsed = clock.tick()
   due = if edit @playback is some(under_way) { under_way.advance(elapsed) } else { return }
-  perform_take(due, @updated_at - @now)
+  perform_take(due, clock.updated_at - @now)
   if @playback?.is_over() == true { pause() }
 }
 
@@ -284,14 +263,7 @@ fn perform_take(due: [Note], start: Int) {
 
 // One of the duet's notes, timed by the speaker's clock.
 fn as_heard(note: Note) -> Strike {
-  Strike { at: @updated_at + note.at - @duet.now, bar: note.bar, player: note.player }
-}
-
-// Saving can run other code, so it waits until the playing of the note is over.
-task write_down {
-  run while not @unwritten.is_empty()
-
-  for (pulse, bar) in replace(edit @unwritten, []) { library.set_bar(pulse, bar) }
+  Strike { at: clock.updated_at + note.at - @duet.now, bar: note.bar, player: note.player }
 }
 
 task keep_time {
@@ -314,14 +286,6 @@ task leave_deleted_take {
   run while @chosen_take is some(chosen) and not shelf.listed.any(entry => entry.id == chosen.id)
 
   leave_take()
-}
-
-// A key that's let go in another window is never reported.
-task lift_when_away {
-  loop {
-    await Window.wait_for(["blur"])
-    lift_all()
-  }
 }
 
 // A hidden tab gets no frames, so it can't keep time.

@@ -6,6 +6,7 @@ import ../library
 import ../rules/notes { Bar, Player, bar_count }
 import ../rules/tunes { Pulse, Tune }
 import ../session
+import ../session/scribe
 import ./button { Button }
 import ./transport { Switch }
 
@@ -72,8 +73,8 @@ pub view Parts() {
     <div class="row">
       <Switch
         label="Write the bars I strike into my part"
-        is_on={session.is_writing}
-        on.flip={session.toggle_writing()}
+        is_on={scribe.is_writing}
+        on.flip={scribe.toggle_writing()}
       />
       <button class="end" disabled={not library.is_changed} on.click={library.restore()}>
         <Icon name={icons.rotate_ccw}/>"Restore the tune"

@@ -4,6 +4,7 @@ import ../library
 import ../rules/duet { Hold, Timing }
 import ../rules/notes { Bar, bar_count }
 import ../session
+import ../session/fingers
 
 const glow_ms = 400
 
@@ -62,7 +63,7 @@ fn verdict(timing: Timing?, streak: Int) -> Text {
 view Playable(hold: Hold, children: view(), ...button) {
   <button
     ...
-    class.down={session.hands.is_on(hold)}
+    class.down={fingers.hands.is_on(hold)}
     on.pointerdown={if event.button == 0 { session.press(:pointer(event.id), hold) }}
     on.pointermove={}
     on.pointerup={session.lift(:pointer(event.id))}
