@@ -6,6 +6,7 @@ import ./rules/audition
 import ./rules/duet { Duet }
 import ./rules/playback { Playback }
 import ./session
+import ./session/replay
 import ./sound/speaker { Speaker, WebSpeaker }
 import ./spotlight
 import ./views/chooser { Chooser }
@@ -25,9 +26,9 @@ with Speaker = WebSpeaker {}, Sight = WindowSight {}
 claim never uses Duet.strike except [session.tap]
 claim never uses Duet.advance except [session.catch_up, audition.stripes_of]
 claim never uses session.perform except [session.tap, session.catch_up]
-claim never uses Playback.advance except [session.catch_up_take]
-claim never uses session.perform_take except [session.catch_up_take]
-claim never uses Speaker.strike except [session.perform, session.perform_take]
+claim never uses Playback.advance except [replay.catch_up]
+claim never uses replay.perform except [replay.catch_up]
+claim never uses Speaker.strike except [session.perform, replay.perform]
 
 // Nor can one turn a note up or down, except as the mix says.
 claim never uses Speaker.set_gain except [spotlight.rebalance]

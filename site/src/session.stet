@@ -4,11 +4,12 @@ import ./recorder
 import ./rules/duet as duets { Duet, Hold }
 import ./rules/hands { Finger }
 import ./rules/notes { Note, Strike }
-import ./rules/playback as playing_back { Pace, Playback }
+import ./rules/playback { Pace }
 import ./rules/stripes as striping
 import ./rules/tunes { Tune }
 import ./session/clock
 import ./session/fingers
+import ./session/replay
 import ./session/scribe
 import ./shelf { Listed }
 import ./sound/speaker { Speaker }
@@ -22,16 +23,10 @@ pub var is_playing = false
 pub var is_hands_free = false
 pub var has_sound = true
 
-// While she listens to a take, it plays in place of the duet.
-pub var chosen_take: Listed? = none
-pub var playback: Playback? = none
-pub var pace = Pace.as_played
-pub var is_evened = false
-pub live is_listening = @playback is not none
-
-// The duet changes in every frame, so this keeps the stripes from being gathered as often.
-pub live woven = @playback?.woven else @duet.woven
-pub live now = @playback?.now else @duet.now
+// While she listens to a take, it plays in place of the duet. Both change in every frame, so
+// `woven` keeps the stripes from being gathered as often.
+pub live woven = replay.listening?.playback.woven else @duet.woven
+pub live now = replay.listening?.playback.now else @duet.now
 pub live stripes = striping.gather(@woven)
 pub live sounding = striping.sounding(@stripes, @now)
 
@@ -40,7 +35,7 @@ pub fn play() {
   @has_sound = Speaker.switch_on()
 
   // A take's next note may be due at once, so the speaker needs time to be given it.
-  clock.resume(if @is_listening { duets.lookahead_ms } else { 0 })
+  clock.resume(if replay.is_listening { duets.lookahead_ms } else { 0 })
   @is_playing = true
   @has_begun = true
 }
@@ -54,77 +49,62 @@ pub fn demonstrate() {
 
 pub fn pause() {
   @is_playing = false
-  clock.skip(
-    if edit @playback is some(under_way) { under_way.come_to_rest() } else { @duet.come_to_rest() }
-  )
-
+  if replay.is_listening { replay.come_to_rest() } else { clock.skip(@duet.come_to_rest()) }
   fingers.lift_all()
   recorder.pause()
 }
 
 pub fn toggle_playing() {
   if @is_playing { return pause() }
-  if @playback?.is_over() == true { rewind() }
+  if replay.is_over and copy replay.chosen is some(listed) { pause_at_start_of(listed) }
   play()
 }
 
-pub fn listen_to(entry: Listed) {
-  cue(entry)
+pub fn listen_to(listed: Listed) {
+  pause_at_start_of(listed)
   play()
 }
 
-// Pauses at the start of a take.
-fn cue(entry: Listed) {
+fn pause_at_start_of(listed: Listed) {
   leave_take()
   pause()
-  @chosen_take = entry
-  @playback = Playback(entry.music, @pace, @duet.woven, is_evened: @is_evened)
+  replay.open(listed, @duet.woven)
   @has_begun = true
 }
 
-fn rewind() {
-  if copy @chosen_take is some(entry) { cue(entry) }
-}
-
 pub fn set_pace(wanted: Pace) {
-  if wanted == @pace { return }
-  @pace = wanted
-  start_over()
+  if wanted == replay.pace { return }
+  replay.set_pace(wanted)
+  restart_take_with_new_settings()
 }
 
 pub fn toggle_evening() {
   // In the duet, flipping it doesn't start, pause or move the music, or end a recording.
-  claim if old @playback is none {
+  claim if old replay.listening is none {
     identical(@duet, old @duet)
-      and @playback is none
+      and replay.listening is none
       and @is_playing == old @is_playing
       and clock.updated_at == old clock.updated_at
       and recorder.pause never called
       and recorder.stop never called
   }
 
-  @is_evened = not @is_evened
-  start_over()
+  replay.toggle_evening()
+  restart_take_with_new_settings()
 }
 
-fn start_over() {
-  under_way = @playback else return
+fn restart_take_with_new_settings() {
+  current = copy replay.listening else return
 
   // A shared take stays silent until she presses Play.
-  has_started = @is_playing or under_way.has_begun()
-  rewind()
+  has_started = @is_playing or current.playback.has_begun()
+  pause_at_start_of(current.listed)
   if has_started { play() }
 }
 
-// Its notes that are waiting are withdrawn, so that they don't sound over what comes next.
 pub fn leave_take() {
-  left = replace(edit @playback, none) else return
-  for note in left.woven.notes {
-    if note.at > left.now { Speaker.withdraw(note.id) }
-  }
-
-  @chosen_take = none
-  @duet.reopen(left.woven)
+  left = replay.close() else return
+  @duet.reopen(left)
   pause()
 }
 
@@ -185,7 +165,7 @@ pub fn toggle_speeding_up() { @duet.is_speeding_up = not @duet.is_speeding_up }
 
 pub fn toggle_hands_free() {
   @is_hands_free = not @is_hands_free
-  if @is_hands_free and not @is_listening { play() }
+  if @is_hands_free and not replay.is_listening { play() }
 }
 
 fn catch_up() {
@@ -229,38 +209,6 @@ fn perform(id: Int) {
   scribe.hear(note, @duet.beat.number)
 }
 
-fn catch_up_take() {
-  // The speaker gets the notes that the take hands out, and no others, timed as the take times
-  // them.
-  claim perform_take.calls.size == Playback.advance.calls.size <= 1
-  claim before perform_take(given, start) {
-    last Playback.advance returned handed_out
-      and given == handed_out
-      and @playback is some(moved)
-      and start + moved.now == clock.updated_at
-  }
-
-  elapsed = clock.tick()
-  due = if edit @playback is some(under_way) { under_way.advance(elapsed) } else { return }
-  perform_take(due, clock.updated_at - @now)
-  if @playback?.is_over() == true { pause() }
-}
-
-// `start` is what the speaker's clock reads at the take's first note, had there been no pause.
-fn perform_take(due: [Note], start: Int) {
-  // Whatever is highlighted, each note is struck once, in order, on its own bar and at its own
-  // time.
-  claim Speaker.strike.calls.size == due.size
-  claim before Speaker.strike(id, bar, at, _) {
-    due.get(Speaker.strike.calls.size) is some(note)
-      and id == note.id
-      and bar == note.bar
-      and at == start + note.at
-  }
-
-  for note in due { spotlight.strike(note, start + note.at) }
-}
-
 // One of the duet's notes, timed by the speaker's clock.
 fn as_heard(note: Note) -> Strike {
   Strike { at: clock.updated_at + note.at - @duet.now, bar: note.bar, player: note.player }
@@ -271,19 +219,20 @@ task keep_time {
 
   loop {
     _ = await Window.next_frame()
-    if @is_listening { catch_up_take() } else { catch_up() }
+    if replay.is_listening { replay.catch_up() } else { catch_up() }
+    if replay.is_over { pause() }
   }
 }
 
-task cue_shared_take {
+task open_shared_take {
   restart on shelf.shared
 
-  if shelf.shared is some(entry) { cue(entry) }
+  if shelf.shared is some(listed) { pause_at_start_of(listed) }
 }
 
 // It may have been deleted in another tab.
 task leave_deleted_take {
-  run while @chosen_take is some(chosen) and not shelf.listed.any(entry => entry.id == chosen.id)
+  run while replay.chosen is some(chosen) and not shelf.listed.any(other => other.id == chosen.id)
 
   leave_take()
 }

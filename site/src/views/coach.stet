@@ -1,6 +1,7 @@
 // A line of advice on what to do next.
 import ../rules/advice { Scene }
 import ../session
+import ../session/replay
 import ../spotlight
 
 pub view Coach() {
@@ -9,13 +10,13 @@ pub view Coach() {
     highlight: spotlight.highlight,
     speed: session.duet.speed,
     is_speeding_up: session.duet.is_speeding_up,
-    is_take: session.is_listening,
+    is_take: replay.is_listening,
   }
 
   <p class="coach" role="status">
     if session.is_playing {
       {advice.advise(@scene).text}
-    } else if session.chosen_take is some(entry) {
+    } else if replay.chosen is some(entry) {
       "Paused. Press Play to hear {entry.name}."
     } else if session.has_begun {
       "Paused. Play any note, and your partner will carry on."

@@ -5,6 +5,7 @@ import ../rules/mix
 import ../rules/notes { Bar, Player }
 import ../rules/stripes { Stripe }
 import ../session
+import ../session/replay
 import ../spotlight
 import ./shapes
 
@@ -40,7 +41,7 @@ pub view Hide() {
       height={shapes.height}
     />
     <line class="now" x1={shapes.now_x} x2={shapes.now_x} y2={shapes.height}/>
-    if not session.is_listening {
+    if not replay.is_listening {
       <g class="cues" transform="translate({@drift} 0)"><Cues/></g>
     }
   </svg>

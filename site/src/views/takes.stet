@@ -3,12 +3,12 @@ import icons { Icon }
 import ../recorder
 import ../rules/playback { Pace }
 import ../session
+import ../session/replay
 import ../shelf { Listed }
 import ./button { Button }
 import ./stage
 import ./transport { Switch }
 
-live length_ms = session.playback?.length_ms() else 0
 live heard_ms = max(0, session.now)
 
 pub view Takes() {
@@ -30,24 +30,20 @@ view Deck() {
   <div class="deck">
     <div class="paces" role="group" aria-label="Pace">
       for pace in Pace.all {
-        <Button class="small" aria-pressed={pace == session.pace} on.press={session.set_pace(pace)}>
+        <Button class="small" aria-pressed={pace == replay.pace} on.press={session.set_pace(pace)}>
           {pace.label}
         </Button>
       }
     </div>
-    <Switch
-      label="Even out my timing"
-      is_on={session.is_evened}
-      on.flip={session.toggle_evening()}
-    />
-    <Button class="small" disabled={not session.is_listening} on.press={session.leave_take()}>
+    <Switch label="Even out my timing" is_on={replay.is_evened} on.flip={session.toggle_evening()}/>
+    <Button class="small" disabled={not replay.is_listening} on.press={session.leave_take()}>
       "Back to playing"
     </Button>
   </div>
 }
 
 view Row(entry: Listed) {
-  live is_chosen = session.chosen_take?.id == entry.id
+  live is_chosen = replay.chosen?.id == entry.id
 
   <li>
     <Button
@@ -82,7 +78,7 @@ view Row(entry: Listed) {
       </button>
     }
     if @is_chosen {
-      <progress aria-label="How far along" max={max(1, @length_ms)} value={@heard_ms}/>
+      <progress aria-label="How far along" max={max(1, replay.length_ms)} value={@heard_ms}/>
     }
   </li>
 }
@@ -91,9 +87,9 @@ view Row(entry: Listed) {
 pub view TakeBadge() {
   if recorder.is_recording {
     <p class="take-badge recording" role="timer">"Recording, {recorder.elapsed_ms / 1000} s"</p>
-  } else if session.chosen_take is some(entry) {
+  } else if replay.chosen is some(entry) {
     <p class="take-badge" role="timer">
-      "{entry.name}, {seconds(@heard_ms)} of {seconds(@length_ms)} s"
+      "{entry.name}, {seconds(@heard_ms)} of {seconds(replay.length_ms)} s"
     </p>
   }
 }
@@ -101,9 +97,7 @@ pub view TakeBadge() {
 // Someone who has opened a link may not have the other Play in view. This one lies where the hide
 // is empty, ahead of the notes.
 pub view PlayShared() {
-  if shelf.shared is some(entry)
-      and session.chosen_take?.id == entry.id
-      and not session.is_playing {
+  if shelf.shared is some(entry) and replay.chosen?.id == entry.id and not session.is_playing {
     <button
       class="primary play-shared"
       aria-label="Play {entry.name}"

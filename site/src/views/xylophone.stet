@@ -5,6 +5,7 @@ import ../rules/duet { Hold, Timing }
 import ../rules/notes { Bar, bar_count }
 import ../session
 import ../session/fingers
+import ../session/replay
 
 const glow_ms = 400
 
@@ -20,7 +21,7 @@ pub view Xylophone() {
 view Log(bar: Bar) {
   <Playable hold={:bar(bar)} class="log" aria-label="Bar {bar + 1}" style.height="{100 - 3 * bar}%">
     <span class="letter">{keyboard.letter(bar)}</span>
-    if bar == @suggested and not session.is_listening { <span class="suggested"></span> }
+    if bar == @suggested and not replay.is_listening { <span class="suggested"></span> }
     for note in @glowing {
       if note.bar == bar { <span class="glow {note.player.name}"></span> }
     }
@@ -38,7 +39,7 @@ pub view Pad() {
       "Hold it to keep going."
     </span>
     <span class="timing">
-      if session.is_listening {
+      if replay.is_listening {
         "A tap ends the take"
       } else if session.is_hands_free {
         "Being played for you"
