@@ -9,18 +9,16 @@ limits site
   only site/src/keyboard, site/src/views/xylophone may use site/src/session.tap, site/src/session.press
 
   // And the code that can see it may only look at the session and the tunes.
-  only site/src/keyboard, site/src/views/guide, site/src/views/parts, site/src/views/takes, site/src/views/transport, site/src/views/xylophone may use site/src/session.stet except site/src/session.duet, site/src/session.woven, site/src/session.now, site/src/session.stripes, site/src/session.sounding, site/src/session.is_playing, site/src/session.has_begun, site/src/session.has_sound
+  only site/src/keyboard, site/src/views/guide, site/src/views/parts, site/src/views/takes, site/src/views/transport, site/src/views/xylophone may use site/src/session.stet except site/src/session.woven, site/src/session.now, site/src/session.stripes, site/src/session.sounding, site/src/session.is_playing, site/src/session.has_begun, site/src/session.has_sound
+  only site/src/session, site/src/session/, site/src/keyboard, site/src/views/parts, site/src/views/takes, site/src/views/transport, site/src/views/xylophone may use site/src/session/ except site/src/session/performance.duet, site/src/session/replay.chosen, site/src/session/replay.is_listening
   only site/src/session/scribe, site/src/views/parts may use site/src/library.stet except site/src/library.tune
-  only site/src/session may use site/src/recorder.stet except site/src/recorder.is_recording, site/src/recorder.elapsed_ms
-  only site/src/session, site/src/keyboard, site/src/views/xylophone may use site/src/session/fingers.stet
-  only site/src/session, site/src/views/parts may use site/src/session/scribe.stet
-  only site/src/session, site/src/views/takes may use site/src/session/replay.stet except site/src/session/replay.is_listening, site/src/session/replay.chosen
+  only site/src/session, site/src/session/performance may use site/src/recorder.stet except site/src/recorder.is_recording, site/src/recorder.elapsed_ms
   only site/src/app may use site/src/keyboard.key_down, site/src/keyboard.key_up
 
-  // Only the session's own code moves its clock, works a take, holds a note down or writes one into her part.
-  only site/src/session, site/src/session/replay may use site/src/session/clock.stet
-  only site/src/session may use site/src/session/replay.stet except site/src/session/replay.is_listening, site/src/session/replay.chosen, site/src/session/replay.length_ms, site/src/session/replay.pace, site/src/session/replay.is_evened
-  only site/src/session may use site/src/session/fingers.press, site/src/session/fingers.lift, site/src/session/scribe.hear
+  // Even the controls have to go through session.stet to start, stop or strike anything.
+  only site/src/session may use site/src/session/performance.stet except site/src/session/performance.duet, site/src/session/performance.is_hands_free, site/src/session/performance.set_speed, site/src/session/performance.toggle_speeding_up
+  only site/src/session may use site/src/session/replay.stet except site/src/session/replay.chosen, site/src/session/replay.is_listening, site/src/session/replay.length_ms, site/src/session/replay.pace, site/src/session/replay.is_evened
+  only site/src/session, site/src/session/ may use site/src/session/clock.stet, site/src/session/fingers.press, site/src/session/fingers.lift, site/src/session/scribe.hear
 
   // Deleting the take that's playing pauses the page, so that code can't use the shelf either. Nor
   // can it go round these lines by writing to storage, pressing a button or reloading.

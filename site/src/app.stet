@@ -6,6 +6,7 @@ import ./rules/audition
 import ./rules/duet { Duet }
 import ./rules/playback { Playback }
 import ./session
+import ./session/performance
 import ./session/replay
 import ./sound/speaker { Speaker, WebSpeaker }
 import ./spotlight
@@ -24,11 +25,11 @@ with Speaker = WebSpeaker {}, Sight = WindowSight {}
 
 // No handler or task can add or sound a note, except through these, whose claims say which note.
 claim never uses Duet.strike except [session.tap]
-claim never uses Duet.advance except [session.catch_up, audition.stripes_of]
-claim never uses session.perform except [session.tap, session.catch_up]
+claim never uses Duet.advance except [performance.catch_up, audition.stripes_of]
+claim never uses performance.perform except [session.tap, performance.catch_up]
 claim never uses Playback.advance except [replay.catch_up]
 claim never uses replay.perform except [replay.catch_up]
-claim never uses Speaker.strike except [session.perform, replay.perform]
+claim never uses Speaker.strike except [performance.perform, replay.perform]
 
 // Nor can one turn a note up or down, except as the mix says.
 claim never uses Speaker.set_gain except [spotlight.rebalance]
@@ -37,7 +38,7 @@ claim never uses Speaker.set_gain except [spotlight.rebalance]
 claim never uses Speaker.withdraw except [session.leave_take]
 
 // The recorder hears of no note but those that the duet sounds.
-claim never uses recorder.hear except [session.perform]
+claim never uses recorder.hear except [performance.perform]
 
 view Page() {
   <main class="dark" on.keydown={keyboard.key_down(event)} on.keyup={keyboard.key_up(event)}>

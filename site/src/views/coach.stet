@@ -1,6 +1,7 @@
 // A line of advice on what to do next.
 import ../rules/advice { Scene }
 import ../session
+import ../session/performance
 import ../session/replay
 import ../spotlight
 
@@ -8,8 +9,8 @@ pub view Coach() {
   live scene = Scene {
     sounding: session.sounding,
     highlight: spotlight.highlight,
-    speed: session.duet.speed,
-    is_speeding_up: session.duet.is_speeding_up,
+    speed: performance.duet.speed,
+    is_speeding_up: performance.duet.is_speeding_up,
     is_take: replay.is_listening,
   }
 

@@ -5,6 +5,7 @@ import ../rules/mix
 import ../rules/notes { Bar, Player }
 import ../rules/stripes { Stripe }
 import ../session
+import ../session/performance
 import ../session/replay
 import ../spotlight
 import ./shapes
@@ -127,13 +128,13 @@ fn is_behind(stripe: Stripe) -> Bool { spotlight.highlight is :stripe(id) and id
 
 // Outlines show the partner's next notes, and the ones that her part suggests.
 view Cues() {
-  live coming = session.duet.coming_beats(beats_ahead)
+  live coming = performance.duet.coming_beats(beats_ahead)
 
   for beat in @coming key beat.number {
-    if beat.at > session.duet.now {
+    if beat.at > performance.duet.now {
       <Dot at={beat.at} bar={library.tune.partner_bar(beat.number)} player={:partner}/>
     }
-    if beat.offbeat() >= session.duet.now {
+    if beat.offbeat() >= performance.duet.now {
       <Dot at={beat.offbeat()} bar={library.tune.your_bar(beat.number)} player={:you}/>
     }
   }

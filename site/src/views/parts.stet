@@ -6,6 +6,7 @@ import ../library
 import ../rules/notes { Bar, Player, bar_count }
 import ../rules/tunes { Pulse, Tune }
 import ../session
+import ../session/performance
 import ../session/scribe
 import ./button { Button }
 import ./transport { Switch }
@@ -94,7 +95,7 @@ fn contour(tune: Tune, first_pulse: Pulse) -> Text {
   points.join(" ")
 }
 
-live current_beat = session.duet.beat.number.floor_mod(tunes.beats)
+live current_beat = performance.duet.beat.number.floor_mod(tunes.beats)
 
 view Step(pulse: Pulse, bar: Bar) {
   live player: Player = if pulse % 2 == 0 { :partner } else { :you }

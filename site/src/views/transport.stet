@@ -3,6 +3,7 @@ import icons { Icon }
 import ../recorder
 import ../rules/duet
 import ../session
+import ../session/performance
 import ./button { Button }
 
 pub view Transport() {
@@ -25,19 +26,19 @@ pub view Transport() {
         min={duet.slowest}
         max={duet.fastest}
         step={duet.speed_step}
-        value={session.duet.speed}
-        on.input={session.set_speed(value)}
+        value={performance.duet.speed}
+        on.input={performance.set_speed(value)}
       />
-      <span class="pace"><b>"{session.duet.speed}"</b>" notes a minute"</span>
+      <span class="pace"><b>"{performance.duet.speed}"</b>" notes a minute"</span>
     </div>
     <Switch
       label="Speed up as I play"
-      is_on={session.duet.is_speeding_up}
-      on.flip={session.toggle_speeding_up()}
+      is_on={performance.duet.is_speeding_up}
+      on.flip={performance.toggle_speeding_up()}
     />
     <Switch
       label="Play my part for me"
-      is_on={session.is_hands_free}
+      is_on={performance.is_hands_free}
       on.flip={session.toggle_hands_free()}
     />
   </div>

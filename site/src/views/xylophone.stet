@@ -5,12 +5,13 @@ import ../rules/duet { Hold, Timing }
 import ../rules/notes { Bar, bar_count }
 import ../session
 import ../session/fingers
+import ../session/performance
 import ../session/replay
 
 const glow_ms = 400
 
 live glowing = session.woven.notes.filter(note => 0 <= session.now - note.at < glow_ms)
-live suggested = library.tune.your_bar(session.duet.beat_to_answer())
+live suggested = library.tune.your_bar(performance.duet.beat_to_answer())
 
 pub view Xylophone() {
   <div class="xylophone" role="group" aria-label="Xylophone">
@@ -41,10 +42,10 @@ pub view Pad() {
     <span class="timing">
       if replay.is_listening {
         "A tap ends the take"
-      } else if session.is_hands_free {
+      } else if performance.is_hands_free {
         "Being played for you"
       } else {
-        {verdict(session.duet.timing, session.duet.streak)}
+        {verdict(performance.duet.timing, performance.duet.streak)}
       }
     </span>
   </Playable>
