@@ -1,6 +1,6 @@
 import test_tabs { css, open_tab, wait }
-import ./listening { FakeSpeaker, heard }
-import ./reading { dots, speed }
+import ./helpers/fake_speaker { FakeSpeaker, heard }
+import ./helpers/readers { dots, speed }
 
 with test_tabs, Speaker = FakeSpeaker {}
 

@@ -1,11 +1,11 @@
 // Listening back with her timing evened out.
 import test_tabs { BrowserTab, css, open_tab, wait }
-import ./listening { FakeSpeaker, heard, heard_after }
-import ./playing { Step, open_session, take_step }
-import ./reading { dots_by_stripe }
+import ./helpers/fake_speaker { FakeSpeaker, heard, heard_after }
+import ./helpers/readers { dots_by_stripe }
+import ./helpers/sessions { Step, open_session, take_step }
+import ./helpers/take_steps { AlwaysInSight, hear_out, link_to, record_tap, wait_for_the_end }
 import ./rules/notes { Strike }
 import ./sound/speaker { Speaker }
-import ./taking { AlwaysInSight, hear_out, link_to, record_tap, wait_for_the_end }
 import ./views/stage { Sight }
 
 with test_tabs, Speaker = FakeSpeaker {}, Sight = AlwaysInSight {}

@@ -1,6 +1,6 @@
 import test_tabs { BrowserTab, css, open_tab, wait }
-import ./listening { FakeSpeaker }
-import ./reading { score }
+import ./helpers/fake_speaker { FakeSpeaker }
+import ./helpers/readers { score }
 import ./rules/notes { Bar }
 import ./rules/tunes { Preset }
 import ./sound/speaker { Speaker }

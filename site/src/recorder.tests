@@ -1,13 +1,13 @@
 import test_tabs { BrowserTab, css, open_tab, wait }
-import ./listening { FakeSpeaker, heard }
-import ./playing { Step, open_session, take_step }
-import ./reading { speed }
-import ./rules/playback { Pace }
-import ./sound/speaker { Speaker }
-import ./taking {
+import ./helpers/fake_speaker { FakeSpeaker, heard }
+import ./helpers/readers { speed }
+import ./helpers/sessions { Step, open_session, take_step }
+import ./helpers/take_steps {
   AlwaysInSight, hear_out, listed, play_three_taps, record_waterhole, sizes, start_recording,
   wait_for_the_end,
 }
+import ./rules/playback { Pace }
+import ./sound/speaker { Speaker }
 import ./views/stage { Sight }
 
 with test_tabs, Speaker = FakeSpeaker {}, Sight = AlwaysInSight {}

@@ -1,13 +1,13 @@
 // Listening back to a take, and leaving it.
 import sim { always }
 import test_tabs { BrowserTab, css, open_tab, wait }
-import ./listening { FakeSpeaker, heard, heard_after, latest_gains }
-import ./reading { dots_by_stripe, score, speed, stripe_names }
-import ./sound/speaker { Speaker }
-import ./taking {
+import ./helpers/fake_speaker { FakeSpeaker, heard, heard_after, latest_gains }
+import ./helpers/readers { dots_by_stripe, score, speed, stripe_names }
+import ./helpers/take_steps {
   AlwaysInSight, hear_out, long_link, long_take, play_three_taps, record_waterhole, sizes,
   start_recording, three_taps, wait_for_the_end,
 }
+import ./sound/speaker { Speaker }
 import ./views/stage { Sight }
 
 with test_tabs, Speaker = FakeSpeaker {}, Sight = AlwaysInSight {}

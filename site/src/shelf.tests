@@ -1,11 +1,11 @@
 import test_tabs { css, open_tab, wait }
-import ./listening { FakeSpeaker, heard, heard_after }
-import ./rules/notes { Strike }
-import ./sound/speaker { Speaker }
-import ./taking {
+import ./helpers/fake_speaker { FakeSpeaker, heard, heard_after }
+import ./helpers/take_steps {
   AlwaysInSight, hear_out, link_to, listed, long_link, long_take, play_three_taps, record_tap,
   sizes, three_taps, wait_for_the_end,
 }
+import ./rules/notes { Strike }
+import ./sound/speaker { Speaker }
 import ./views/stage { Sight }
 
 with test_tabs, Speaker = FakeSpeaker {}, Sight = AlwaysInSight {}

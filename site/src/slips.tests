@@ -1,9 +1,9 @@
 // Keeping hold of a melody while she misses notes, and its stripe breaks up or ends.
 import random
 import test_tabs { BrowserTab, css, open_tab, wait }
-import ./listening { FakeSpeaker, heard, latest_gains }
-import ./playing { Step, take_step }
-import ./reading { dots, open_fast, stripe_names }
+import ./helpers/fake_speaker { FakeSpeaker, heard, latest_gains }
+import ./helpers/readers { dots, open_fast, stripe_names }
+import ./helpers/sessions { Step, take_step }
 import ./rules/tunes { Preset }
 import ./sound/speaker { Speaker }
 

@@ -1,8 +1,8 @@
 import sim { always }
 import test_tabs { BrowserTab, css, open_tab, wait }
-import ./listening { FakeSpeaker, heard, latest_gains }
-import ./playing { Step, open_session, take_step }
-import ./reading { dots, dots_by_stripe, open_fast, score, speed, stripe_names }
+import ./helpers/fake_speaker { FakeSpeaker, heard, latest_gains }
+import ./helpers/readers { dots, dots_by_stripe, open_fast, score, speed, stripe_names }
+import ./helpers/sessions { Step, open_session, take_step }
 
 with test_tabs, Speaker = FakeSpeaker {}
 

@@ -1,7 +1,7 @@
 // Scrolling by touch, which mustn't be taken for a drag or a choice.
 import test_tabs { BrowserTab, css, open_blank_tab, wait }
-import ./listening { FakeSpeaker }
-import ./reading { score }
+import ./helpers/fake_speaker { FakeSpeaker }
+import ./helpers/readers { score }
 import ./sound/speaker { Speaker }
 
 with test_tabs, Speaker = FakeSpeaker {}

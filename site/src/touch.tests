@@ -1,6 +1,6 @@
 // Using the page with one hand while the other plays.
 import test_tabs { BrowserTab, css, open_blank_tab, wait }
-import ./listening { FakeSpeaker, latest_gains }
+import ./helpers/fake_speaker { FakeSpeaker, latest_gains }
 import ./sound/speaker { Speaker }
 
 with test_tabs, Speaker = FakeSpeaker {}

@@ -1,7 +1,7 @@
 // Restoring a tune, and the offer to undo that.
 import test_tabs { BrowserTab, css, open_blank_tab, open_tab, wait }
-import ./listening { FakeSpeaker }
-import ./reading { score }
+import ./helpers/fake_speaker { FakeSpeaker }
+import ./helpers/readers { score }
 import ./sound/speaker { Speaker }
 
 with test_tabs, Speaker = FakeSpeaker {}

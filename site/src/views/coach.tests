@@ -1,6 +1,6 @@
 import test_tabs { BrowserTab, css, open_tab, wait }
-import ../listening { FakeSpeaker, heard }
-import ../reading { open_fast, stripe_names }
+import ../helpers/fake_speaker { FakeSpeaker, heard }
+import ../helpers/readers { open_fast, stripe_names }
 import ../sound/speaker { Speaker }
 
 with test_tabs, Speaker = FakeSpeaker {}

@@ -1,10 +1,10 @@
 // Holds what the hide draws, and what the list says of it, against what the speaker was given.
 import test_tabs { BrowserTab, css, open_tab, wait }
-import ../listening { FakeSpeaker }
-import ../playing { Step, open_session, take_step }
-import ../reading { dots, dots_by_stripe }
+import ../helpers/fake_speaker { FakeSpeaker }
+import ../helpers/readers { dots, dots_by_stripe }
+import ../helpers/sessions { Step, open_session, take_step }
+import ../helpers/take_steps { AlwaysInSight }
 import ../sound/speaker { Speaker }
-import ../taking { AlwaysInSight }
 import ./stage { Sight }
 
 with test_tabs, Speaker = FakeSpeaker {}, Sight = AlwaysInSight {}

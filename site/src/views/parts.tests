@@ -1,6 +1,6 @@
 import test_tabs { css, open_tab, wait }
-import ../listening { FakeSpeaker, heard }
-import ../reading { is_whole, open_fast, score, stripe_names }
+import ../helpers/fake_speaker { FakeSpeaker, heard }
+import ../helpers/readers { is_whole, open_fast, score, stripe_names }
 import ../sound/speaker { Speaker }
 
 with test_tabs, Speaker = FakeSpeaker {}

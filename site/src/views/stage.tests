@@ -1,9 +1,9 @@
 import test_tabs { BoundingBox, BrowserTab, css, open_blank_tab, wait }
-import ../listening { FakeSpeaker, heard, heard_after }
-import ../reading { is_whole }
+import ../helpers/fake_speaker { FakeSpeaker, heard, heard_after }
+import ../helpers/readers { is_whole }
+import ../helpers/take_steps { link_to, record_tap }
 import ../rules/notes { Strike }
 import ../sound/speaker { Speaker }
-import ../taking { link_to, record_tap }
 
 with test_tabs, Speaker = FakeSpeaker {}
 

@@ -1,8 +1,8 @@
 import test_tabs { BoundingBox, BrowserTab, css, open_blank_tab, wait }
-import ../listening { FakeSpeaker }
-import ../reading { is_whole }
+import ../helpers/fake_speaker { FakeSpeaker }
+import ../helpers/readers { is_whole }
+import ../helpers/take_steps { listed, record_tap }
 import ../sound/speaker { Speaker }
-import ../taking { listed, record_tap }
 
 with test_tabs, Speaker = FakeSpeaker {}
 

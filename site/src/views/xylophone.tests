@@ -1,6 +1,6 @@
 import test_tabs { BrowserTab, css, open_tab, wait }
-import ../listening { FakeSpeaker, heard }
-import ../reading { dots }
+import ../helpers/fake_speaker { FakeSpeaker, heard }
+import ../helpers/readers { dots }
 import ../sound/speaker { Speaker }
 
 with test_tabs, Speaker = FakeSpeaker {}

@@ -1,17 +1,17 @@
 // Helpers that play a generated session on the page, as she might.
 import test_tabs { BrowserTab, open_tab, wait }
-import ./rules/notes { Bar }
-import ./rules/tunes { Preset }
+import ../rules/notes { Bar }
+import ../rules/tunes { Preset }
 
 const frame_rate = 25
 const bar_keys: List<Text> = ["a", "s", "d", "f", "g", "h", "j", "k", "l", ";"]
 
 pub type Key = space | bar(Bar)
 
-pub table Pace | speed: Int {
-  slow         | 120
-  brisk        | 360
-  fastest      | 540
+pub table Speed | notes_a_minute: Int {
+  slow          | 120
+  brisk         | 360
+  fastest       | 540
 }
 
 pub type Action =
@@ -20,7 +20,7 @@ pub type Action =
   | pause_or_play
   | leave_and_return
   | stall
-  | set_speed(Pace)
+  | set_speed(Speed)
   | choose_tune(Preset)
   | flip_hands_free
   | flip_writing
@@ -55,7 +55,7 @@ pub fn take_step(tab: BrowserTab, step: Step) {
       wait(500ms)
       tab.set_frame_rate(frame_rate)
     }
-    :set_speed(pace) => tab.type("Speed", "{pace.speed}")
+    :set_speed(speed) => tab.type("Speed", "{speed.notes_a_minute}")
     :choose_tune(preset) => tab.click(preset.title)
     :flip_hands_free => tab.click("Play my part for me")
     :flip_writing => tab.click("Write the bars I strike into my part")

@@ -1,6 +1,6 @@
 // Helpers that let a test hear what the page plays.
-import ./rules/notes { Bar }
-import ./sound/speaker { Speaker }
+import ../rules/notes { Bar }
+import ../sound/speaker { Speaker }
 
 pub data FakeSpeaker {}
 

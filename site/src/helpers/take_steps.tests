@@ -1,10 +1,10 @@
 // Helpers that record takes on the page, and read back the list of them.
 import test_tabs { BrowserTab, css, open_tab, wait }
-import ./listening { heard, heard_after }
-import ./rules/links
-import ./rules/notes { Strike }
-import ./rules/takes { Take }
-import ./views/stage { Sight }
+import ../rules/links
+import ../rules/notes { Strike }
+import ../rules/takes { Take }
+import ../views/stage { Sight }
+import ./fake_speaker { heard, heard_after }
 
 // With this, a test can choose a take in the simulated browser, which has no layout.
 pub data AlwaysInSight {}
