@@ -1,5 +1,6 @@
 import test_tabs { css, open_tab, wait }
 import ./helpers/fake_speaker { FakeSpeaker, heard }
+import ./helpers/openers { open_playing }
 import ./helpers/readers { dots, speed }
 
 with test_tabs, Speaker = FakeSpeaker {}
@@ -27,9 +28,7 @@ test "a note is on the line as it sounds, inside its stripe" {
 }
 
 test "fast notes are drawn in a low stripe and a high one" {
-  tab = open_tab("/")
-  tab.type("Speed", "500")
-  tab.click("Play my part for me")
+  tab = open_playing()
   wait(1050ms)
   expect dots(tab, ".stripe:nth-of-type(1)") == ["96,118", "182.4,85", "268.8,52"]
   expect dots(tab, ".stripe:nth-of-type(2)") == ["124.8,316", "153.6,316", "211.2,283", "240,283"]

@@ -2,7 +2,7 @@
 import test_tabs { BrowserTab, css, open_tab, wait }
 import ./helpers/fake_speaker { FakeSpeaker, heard, heard_after }
 import ./helpers/readers { dots_by_stripe }
-import ./helpers/sessions { Step, open_session, take_step }
+import ./helpers/sessions { Step, end_run, open_session, take_step }
 import ./helpers/take_steps { AlwaysInSight, hear_out, link_to, record_tap, wait_for_the_end }
 import ./rules/notes { Strike }
 import ./sound/speaker { Speaker }
@@ -198,10 +198,7 @@ fn play_through(steps: Steps, does_flip: Bool) -> List<(Int, Int)> {
   }
 
   wait(300ms)
-  tab.hide()
-
-  // The next run has to meet the frames at the same moments.
-  wait(opened + 1m - Clock.now())
+  end_run(tab, opened)
   heard_after(earlier)
 }
 

@@ -1,10 +1,10 @@
 import test_tabs { BrowserTab, css, open_tab, wait }
 import ./helpers/fake_speaker { FakeSpeaker, heard }
+import ./helpers/openers { open_playing }
 import ./helpers/readers { speed }
-import ./helpers/sessions { Step, open_session, take_step }
+import ./helpers/sessions { Step, end_run, open_session, take_step }
 import ./helpers/take_steps {
-  AlwaysInSight, hear_out, listed, play_three_taps, record_waterhole, sizes, start_recording,
-  wait_for_the_end,
+  AlwaysInSight, hear_out, listed, play_three_taps, record_waterhole, sizes, wait_for_the_end,
 }
 import ./rules/playback { Pace }
 import ./sound/speaker { Speaker }
@@ -72,7 +72,7 @@ test "a take with no notes isn't kept" {
 
 test "recording ends by itself after a minute, and the duet doesn't miss a note" {
   set_time_limit(180s)
-  tab = start_recording("Waterhole", 480)
+  tab = open_playing(tune: "Waterhole", speed: 480, is_recording: true, frame_rate: 20)
   wait(59_950ms)
   expect tab.is_visible("Stop recording")
   wait(1s)
@@ -150,11 +150,7 @@ fn play_through(
   ended = (Clock.now() - opened).ms()
   wanted = until_pause else given_after(earlier).filter(note => note.at <= ended)
   wait(300ms)
-  tab.hide()
-  tab.show()
-
-  // The next run has to meet the frames at the same moments.
-  wait(opened + 1m - Clock.now())
+  end_run(tab, opened)
   (tab, given_after(earlier), wanted.filter(note => note.at > began).sorted_by(note => note.at))
 }
 

@@ -2,10 +2,11 @@
 import sim { always }
 import test_tabs { BrowserTab, css, open_tab, wait }
 import ./helpers/fake_speaker { FakeSpeaker, heard, heard_after, latest_gains }
+import ./helpers/openers { open_playing }
 import ./helpers/readers { dots_by_stripe, score, speed, stripe_names }
 import ./helpers/take_steps {
   AlwaysInSight, hear_out, long_link, long_take, play_three_taps, record_waterhole, sizes,
-  start_recording, three_taps, wait_for_the_end,
+  three_taps, wait_for_the_end,
 }
 import ./sound/speaker { Speaker }
 import ./views/stage { Sight }
@@ -149,7 +150,7 @@ test "listening changes no tune or speed, and a bar that she strikes brings her 
 
 test "phantoms come forward in a take as in the duet, and a pause loses no note" {
   set_time_limit(180s)
-  tab = start_recording("Three foals", 480)
+  tab = open_playing(tune: "Three foals", speed: 480, is_recording: true, frame_rate: 20)
   wait(3s)
   tab.click("High phantom")
   wait(6950ms)
@@ -183,7 +184,7 @@ test "phantoms come forward in a take as in the duet, and a pause loses no note"
 
 test "a highlight carries over from the duet to a take, and back" {
   set_time_limit(120s)
-  tab = start_recording("Waterhole", 480)
+  tab = open_playing(tune: "Waterhole", speed: 480, is_recording: true, frame_rate: 20)
   wait(2s)
   tab.click("High phantom")
   tab.click("Stop recording")

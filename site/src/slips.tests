@@ -1,8 +1,9 @@
 // Keeping hold of a melody while she misses notes, and its stripe breaks up or ends.
 import random
-import test_tabs { BrowserTab, css, open_tab, wait }
+import test_tabs { BrowserTab, css, wait }
 import ./helpers/fake_speaker { FakeSpeaker, heard, latest_gains }
-import ./helpers/readers { dots, open_fast, stripe_names }
+import ./helpers/openers { open_playing }
+import ./helpers/readers { dots, stripe_names }
 import ./helpers/sessions { Step, take_step }
 import ./rules/tunes { Preset }
 import ./sound/speaker { Speaker }
@@ -10,16 +11,6 @@ import ./sound/speaker { Speaker }
 with test_tabs, Speaker = FakeSpeaker {}
 
 const her_part_switch = "Play my part for me"
-
-// The partner's first note comes after 400 ms.
-fn open_playing(tune: Str, speed: Int) -> BrowserTab {
-  tab = open_tab("/")
-  tab.set_frame_rate(20)
-  tab.click(tune)
-  tab.type("Speed", "{speed}")
-  tab.click(her_part_switch)
-  tab
-}
 
 fn leave_out_her_part(tab: BrowserTab, time: Duration) {
   tab.click(her_part_switch)
@@ -34,7 +25,7 @@ fn forward_names(tab: BrowserTab) -> List<Text> {
 test "the phantom that she chose is still forward after she misses a note" {
   set_time_limit(180s)
   (name, bars) = each(("High", [8, 9]), ("Middle", [4, 5]), ("Low", [0, 1]))
-  tab = open_playing("Three foals", 420)
+  tab = open_playing(tune: "Three foals", speed: 420, frame_rate: 20)
   wait(6s)
   tab.click("{name} phantom")
 
@@ -54,7 +45,7 @@ test "the phantom that she chose is still forward after she misses a note" {
 }
 
 test "a highlight waits on her partner's stripe while she rests, and then comes back to hers" {
-  tab = open_fast("/?tune=090909090909090909090909")
+  tab = open_playing(address: "/?tune=090909090909090909090909")
   wait(2s)
   expect tab.texts(css(".about")) == ["You alone", "Your partner alone"]
   tab.click("High stripe")
@@ -75,7 +66,7 @@ test "a highlight waits on her partner's stripe while she rests, and then comes 
 
 test "a highlight that has passed to another stripe only leaves it for a nearer one" {
   (key, forward) = each(("l", "Low stripe"), ("k", "High stripe"))
-  tab = open_fast("/?tune=040404040404040404040404")
+  tab = open_playing(address: "/?tune=040404040404040404040404")
   wait(2s)
   tab.click("High stripe")
   tab.click(her_part_switch)
@@ -139,7 +130,7 @@ test "however she slips, the nearest stripe is forward, and soon that's her melo
   var rng = random.new(Int(melody))
   speed = rng.between(420, 540) / 5 * 5
   beat = 2m / speed
-  tab = open_playing(melody.tune.title, speed)
+  tab = open_playing(tune: melody.tune.title, speed: speed, frame_rate: 20)
   wait(3s)
   tab.press("{melody.place}")
   pitch = pitch_of(last_drawn(tab, ".stripe.forward"))

@@ -1,13 +1,14 @@
 import sim { always }
 import test_tabs { BrowserTab, css, open_tab, wait }
 import ./helpers/fake_speaker { FakeSpeaker, heard, latest_gains }
-import ./helpers/readers { dots, dots_by_stripe, open_fast, score, speed, stripe_names }
-import ./helpers/sessions { Step, open_session, take_step }
+import ./helpers/openers { open_playing }
+import ./helpers/readers { dots, dots_by_stripe, score, speed, stripe_names }
+import ./helpers/sessions { Step, end_run, open_session, take_step }
 
 with test_tabs, Speaker = FakeSpeaker {}
 
 test "the phantoms are listed with each player's share of their notes" {
-  tab = open_fast()
+  tab = open_playing()
   wait(1700ms)
   expect stripe_names(tab) == ["High phantom", "Low phantom"]
   expect tab.texts(css(".choice .tally")) == ["3 partner's", "2 yours", "3 partner's", "4 yours"]
@@ -15,7 +16,7 @@ test "the phantoms are listed with each player's share of their notes" {
 }
 
 test "a phantom becomes the partner's own stripe once her notes have left it" {
-  tab = open_fast()
+  tab = open_playing()
   wait(2s)
   expect tab.texts(css(".about")) == List.filled(2, "Neither of you is playing this")
   tab.click("Play my part for me")
@@ -45,8 +46,7 @@ test "one tap doesn't make a phantom of the partner's stripe" {
 
 test "a phantom is mostly the partner's once she has stopped for a while" {
   set_time_limit(120s)
-  tab = open_fast()
-  tab.set_frame_rate(20)
+  tab = open_playing(frame_rate: 20)
   wait(8s)
   tab.click("Play my part for me")
   wait(4s)
@@ -65,17 +65,13 @@ test "a stripe that she fills with her own notes is mostly hers" {
 test "each tune keeps its phantoms at every moment while both parts are played" {
   set_time_limit(120s)
   (title, count) = each(("Waterhole", 2), ("Tall grass", 2), ("Gallop", 2), ("Three foals", 3))
-  tab = open_tab("/")
-  tab.set_frame_rate(20)
-  tab.click(title)
-  tab.type("Speed", "480")
-  tab.click("Play my part for me")
+  tab = open_playing(tune: title, speed: 480, frame_rate: 20)
   wait(5s)
   always(() => tab.count(css(".choice .phantom")) == count, () => wait(14s))
 }
 
 test "slowing down joins the phantoms into one stripe" {
-  tab = open_fast()
+  tab = open_playing()
   wait(2s)
   tab.type("Speed", "120")
   wait(20s)
@@ -120,7 +116,7 @@ test "a waiting note comes forward when her tap draws it into the chosen stripe"
 }
 
 test "a note begins at the right loudness, and isn't just turned down afterward" {
-  tab = open_fast()
+  tab = open_playing()
   tab.click("You")
   wait(700ms)
   expect Speaker.strike.calls.map(call => call.args.gain) == [0.09, 1.0, 0.09, 1.0]
@@ -128,7 +124,7 @@ test "a note begins at the right loudness, and isn't just turned down afterward"
 }
 
 test "the same notes sound at the same times, whatever is highlighted" {
-  tab = open_fast()
+  tab = open_playing()
   wait(1700ms)
   for choice in ["High phantom", "Low phantom", "Partner", "You", "You"] {
     tab.click(choice)
@@ -169,7 +165,7 @@ fn choose(tab: BrowserTab, choice: Choice) {
 }
 
 fn play_through(script: Script, is_highlighting: Bool) -> Outcome {
-  began = Clock.now()
+  opened = Clock.now()
   earlier = Speaker.strike.calls.size
 
   // Each run has its own browser, since a browser keeps the bars that she writes.
@@ -189,11 +185,7 @@ fn play_through(script: Script, is_highlighting: Bool) -> Outcome {
     score: score(tab),
   }
 
-  // This pauses it. Closing it would cut a frame off from the fake speaker, which panics.
-  tab.hide()
-
-  // A stall ends at a frame, so the next run has to meet the frames at the same moments.
-  wait(began + 1m - Clock.now())
+  end_run(tab, opened)
   outcome
 }
 
@@ -205,7 +197,7 @@ test "any session has the same notes and stripes with highlights as without" (sc
 }
 
 test "a stripe can be chosen on the hide, and in a pause that plays nothing" {
-  tab = open_fast()
+  tab = open_playing()
   wait(1050ms)
   tab.press("p")
   tab.click(css(".stripe:nth-of-type(1) .dot:nth-of-type(1)"))
@@ -215,7 +207,7 @@ test "a stripe can be chosen on the hide, and in a pause that plays nothing" {
 }
 
 test "choosing a stripe on the hide doesn't disturb the notes" {
-  tab = open_fast()
+  tab = open_playing()
   wait(1050ms)
   tab.fire_event(css(".stripe:nth-of-type(2)"), "pointerdown")
   wait(650ms)
@@ -225,7 +217,7 @@ test "choosing a stripe on the hide doesn't disturb the notes" {
 }
 
 test "when the chosen stripe ends, the nearest one comes forward" {
-  tab = open_fast()
+  tab = open_playing()
   wait(1640ms)
   tab.press("p")
   for key in ["a", "a", "a", "a", "f"] { tab.press(key) }

@@ -1,21 +1,13 @@
 // Scrolling by touch, which mustn't be taken for a drag or a choice.
-import test_tabs { BrowserTab, css, open_blank_tab, wait }
+import test_tabs { BrowserTab, css, wait }
 import ./helpers/fake_speaker { FakeSpeaker }
+import ./helpers/openers { open_touch_screen }
 import ./helpers/readers { score }
 import ./sound/speaker { Speaker }
 
 with test_tabs, Speaker = FakeSpeaker {}
 
 const waterhole = "711822918700711822716600"
-
-fn open_phone() -> BrowserTab {
-  tab = open_blank_tab()
-  tab.add_touch_screen()
-  tab.resize(390, 700)
-  tab.visit("/")
-  tab.set_frame_rate(10)
-  tab
-}
 
 fn scrolled(tab: BrowserTab) -> F64 { 0.0 - tab.bounding_box(css("main")).y }
 
@@ -36,7 +28,7 @@ fn swipe(tab: BrowserTab, target: Str, x: F64, y: F64, down_by: F64) {
 
 test "a swipe among the notes scrolls the page, and one from a note drags it" {
   set_time_limit(120s)
-  tab = open_phone()
+  tab = open_touch_screen(390, 700, frame_rate: 10)
   scroll_to_notes(tab)
   at_first = scrolled(tab)
   swipe(tab, "Partner's note 7", 7.0, center_of(7) + 70.0, -150.0)
@@ -51,7 +43,7 @@ test "a swipe among the notes scrolls the page, and one from a note drags it" {
 }
 
 fn open_with_phantoms() -> BrowserTab {
-  tab = open_phone()
+  tab = open_touch_screen(390, 700, frame_rate: 10)
   tab.type("Speed", "480")
   tab.click("Play my part for me")
   tab.scroll_by(css(".transport"), 0.0, -2000.0)
@@ -100,11 +92,10 @@ test "a tap brings a stripe forward while another finger holds the pad, though i
 
 test "a swipe drags a note just if it starts within 24 pixels of its center, and else scrolls" {
   set_time_limit(180s)
-  tab = open_phone()
 
   // These start in a narrow column's last pixel, and well to one side in a wide one.
   (width, aside) = each((390, 6.0), (1280, -18.0))
-  tab.resize(width, 700)
+  tab = open_touch_screen(width, 700, frame_rate: 10)
   scroll_to_notes(tab)
   (note, bar) = each(("Partner's note 4", 9), ("Partner's note 11", 6), ("Your note 12", 0))
   column = tab.bounding_box(note)
@@ -174,7 +165,7 @@ test "a swipe from a stripe chooses nothing even while the pad is held, when it 
 
 test "a tap anywhere in a column still moves its note there, and it can be dragged from there" {
   set_time_limit(120s)
-  tab = open_phone()
+  tab = open_touch_screen(390, 700, frame_rate: 10)
   scroll_to_notes(tab)
   for bar in [2, 3, 9] {
     tab.finger_down("Your note 2", 7.0, center_of(bar))

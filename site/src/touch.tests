@@ -1,23 +1,15 @@
 // Using the page with one hand while the other plays.
-import test_tabs { BrowserTab, css, open_blank_tab, wait }
+import test_tabs { BrowserTab, css, wait }
 import ./helpers/fake_speaker { FakeSpeaker, latest_gains }
+import ./helpers/openers { open_touch_screen }
 import ./sound/speaker { Speaker }
 
 with test_tabs, Speaker = FakeSpeaker {}
 
-fn open_phone() -> BrowserTab {
-  tab = open_blank_tab()
-  tab.add_touch_screen()
-  tab.resize(390, 1000)
-  tab.visit("/")
-  tab.set_frame_rate(25)
-  tab.type("Speed", "500")
-  tab
-}
-
 test "a second finger brings a stripe forward while the first holds the pad" {
   set_time_limit(120s)
-  tab = open_phone()
+  tab = open_touch_screen(390, 1000, frame_rate: 25)
+  tab.type("Speed", "500")
   tab.finger_down("Your next note", 30.0, 30.0)
   wait(2s)
   tab.finger_down("High phantom", 20.0, 20.0, finger: 2)
@@ -54,8 +46,8 @@ const toggles: List<Text> = [
 test "each button around the instrument takes a touch just once, whatever her other hand does" {
   set_time_limit(120s)
   other_hand = each(OtherHand.idle, :holding_the_pad, :striking_a_bar)
-  tab = open_phone()
-  tab.resize(700, 1000)
+  tab = open_touch_screen(700, 1000, frame_rate: 25)
+  tab.type("Speed", "500")
   tab.click("Play my part for me")
   wait(2s)
 
@@ -84,7 +76,10 @@ test "each button around the instrument takes a touch just once, whatever her ot
 
 test "a finger that slides off a button, or scrolls from it, doesn't press it" {
   set_time_limit(120s)
-  tab = open_phone()
+  tab = open_touch_screen(390, 1000, frame_rate: 25)
+  tab.type("Speed", "500")
+
+  // It's only shortened now, so that reaching the slider hasn't scrolled it.
   tab.resize(390, 700)
   if each(true, false) { tab.finger_down("Bar 9", 12.0, 30.0, finger: 2) }
   tab.finger_down("You", 12.0, 12.0)

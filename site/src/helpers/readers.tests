@@ -1,5 +1,5 @@
-// Helpers that open the page and read back what it shows.
-import test_tabs { BrowserTab, css, open_tab }
+// Helpers that read back what the page shows.
+import test_tabs { BrowserTab, css }
 
 // Where the dots in one group of the hide are, in the order that they're drawn.
 pub fn dots(tab: BrowserTab, group: Str) -> List<Text> {
@@ -15,15 +15,6 @@ pub fn dots_by_stripe(tab: BrowserTab) -> List<List<Text>> {
 }
 
 pub fn speed(tab: BrowserTab) -> Text { tab.texts(css(".pace b")).join("") }
-
-// Opens the page with both parts playing fast. The first note is at 400 ms, and the rest follow
-// every 120 ms.
-pub fn open_fast(address: Str = "/") -> BrowserTab {
-  tab = open_tab(address)
-  tab.type("Speed", "500")
-  tab.click("Play my part for me")
-  tab
-}
 
 pub fn stripe_names(tab: BrowserTab) -> List<Text> { tab.texts(css(".choice strong")) }
 

@@ -1,7 +1,8 @@
 // Helpers that play a generated session on the page, as she might.
-import test_tabs { BrowserTab, open_tab, wait }
+import test_tabs { BrowserTab, wait }
 import ../rules/notes { Bar }
 import ../rules/tunes { Preset }
+import ./openers { open_playing }
 
 const frame_rate = 25
 const bar_keys: List<Text> = ["a", "s", "d", "f", "g", "h", "j", "k", "l", ";"]
@@ -29,12 +30,7 @@ pub data Step { action: Action, then_wait_ms: u8 }
 
 // Three stripes form at once, so that even a short session has some to get wrong.
 pub fn open_session(browser: Str = "tab") -> BrowserTab {
-  tab = open_tab("/", browser: browser)
-  tab.set_frame_rate(frame_rate)
-  tab.click("Three foals")
-  tab.type("Speed", "500")
-  tab.click("Play my part for me")
-  tab
+  open_playing(tune: "Three foals", frame_rate: frame_rate, browser: browser)
 }
 
 pub fn take_step(tab: BrowserTab, step: Step) {
@@ -62,6 +58,15 @@ pub fn take_step(tab: BrowserTab, step: Step) {
   }
 
   wait(Duration.from_ms(step.then_wait_ms))
+}
+
+// Ends a run in a pause, a whole minute after it was opened, so that the run that it's compared
+// with meets the frames at the same moments. Closing the tab would cut a frame off from the fake
+// speaker, which panics.
+pub fn end_run(tab: BrowserTab, opened: Moment) {
+  tab.hide()
+  tab.show()
+  wait(opened + 1m - Clock.now())
 }
 
 fn name_of(key: Key) -> Text {

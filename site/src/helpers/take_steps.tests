@@ -5,6 +5,7 @@ import ../rules/notes { Strike }
 import ../rules/takes { Take }
 import ../views/stage { Sight }
 import ./fake_speaker { heard, heard_after }
+import ./openers { open_playing }
 
 // With this, a test can choose a take in the simulated browser, which has no layout.
 pub data AlwaysInSight {}
@@ -17,19 +18,8 @@ pub fn listed(tab: BrowserTab) -> List<Text> { tab.texts(css(".takes li strong")
 
 pub fn sizes(tab: BrowserTab) -> List<Text> { tab.texts(css(".takes li small")) }
 
-// Starts to record with both parts playing. The first note is at 400 ms.
-pub fn start_recording(tune: Str, speed: Int) -> BrowserTab {
-  tab = open_tab("/")
-  tab.set_frame_rate(20)
-  tab.click(tune)
-  tab.type("Speed", "{speed}")
-  tab.click("Record")
-  tab.click("Play my part for me")
-  tab
-}
-
 pub fn record_waterhole() -> BrowserTab {
-  tab = start_recording("Waterhole", 200)
+  tab = open_playing(tune: "Waterhole", speed: 200, is_recording: true, frame_rate: 20)
   wait(14_600ms)
   tab.click("Stop recording")
   tab

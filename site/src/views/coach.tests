@@ -1,6 +1,7 @@
 import test_tabs { BrowserTab, css, open_tab, wait }
 import ../helpers/fake_speaker { FakeSpeaker, heard }
-import ../helpers/readers { open_fast, stripe_names }
+import ../helpers/openers { open_playing }
+import ../helpers/readers { stripe_names }
 import ../sound/speaker { Speaker }
 
 with test_tabs, Speaker = FakeSpeaker {}
@@ -44,7 +45,7 @@ test "the advice doesn't promise a speed or a phantom that won't come" {
 }
 
 test "at speed, she's told what a phantom needs until there is one" {
-  tab = open_fast()
+  tab = open_playing()
   wait(500ms)
   expect is_told(tab, "No phantom yet")
   expect tab.texts(css(".timing")) == ["Being played for you"]

@@ -1,12 +1,13 @@
 import test_tabs { css, open_tab, wait }
 import ../helpers/fake_speaker { FakeSpeaker, heard }
-import ../helpers/readers { is_whole, open_fast, score, stripe_names }
+import ../helpers/openers { open_playing }
+import ../helpers/readers { is_whole, score, stripe_names }
 import ../sound/speaker { Speaker }
 
 with test_tabs, Speaker = FakeSpeaker {}
 
 test "another tune is shown and played" {
-  tab = open_fast()
+  tab = open_playing()
   tab.click("Three foals")
   wait(3s)
   expect score(tab) == "840951804915840941850419"
@@ -16,7 +17,7 @@ test "another tune is shown and played" {
 }
 
 test "a moved note is played, and is kept until the tune is restored" {
-  tab = open_fast()
+  tab = open_playing()
   expect tab.is_disabled("Restore the tune")
   tab.type("Your note 2", "5")
   wait(700ms)
@@ -55,7 +56,7 @@ test "the bars that she strikes go into her part only when she asks" {
 }
 
 test "an invention has phantoms, and replaces the last one unless she changed that" {
-  tab = open_fast()
+  tab = open_playing()
   tab.click("Invent a tune")
   first = score(tab)
   tab.click("Invent a tune")

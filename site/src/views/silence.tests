@@ -1,5 +1,6 @@
 import sim { always }
-import test_tabs { BrowserTab, css, open_blank_tab, open_tab, wait }
+import test_tabs { BrowserTab, css, open_tab, wait }
+import ../helpers/openers { open_touch_screen }
 import ../rules/notes { Bar }
 
 // It stays silent until it has been switched on this many times.
@@ -24,10 +25,7 @@ fn is_told(tab: BrowserTab) -> Bool { tab.texts(css(".silence")) == [words] }
 test "she's told while her first touch holds the pad in silence, and nothing moves"
     with test_tabs, Speaker = ShySpeaker { tries_needed: 2 } {
   set_time_limit(120s)
-  tab = open_blank_tab()
-  tab.add_touch_screen()
-  tab.resize(each(340, 1280), 800)
-  tab.visit("/")
+  tab = open_touch_screen(each(340, 1280), 800, frame_rate: 60)
   boxes = [tab.bounding_box("Your next note"), tab.bounding_box(css(".xylophone"))]
   tab.finger_down("Your next note", 30.0, 30.0)
   wait(100ms)

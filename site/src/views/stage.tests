@@ -1,5 +1,6 @@
-import test_tabs { BoundingBox, BrowserTab, css, open_blank_tab, wait }
+import test_tabs { BoundingBox, BrowserTab, css, wait }
 import ../helpers/fake_speaker { FakeSpeaker, heard, heard_after }
+import ../helpers/openers { open_touch_screen }
 import ../helpers/readers { is_whole }
 import ../helpers/take_steps { link_to, record_tap }
 import ../rules/notes { Strike }
@@ -7,17 +8,8 @@ import ../sound/speaker { Speaker }
 
 with test_tabs, Speaker = FakeSpeaker {}
 
-fn open_window(width: Int, height: Int) -> BrowserTab {
-  tab = open_blank_tab()
-  tab.add_touch_screen()
-  tab.resize(width, height)
-  tab.visit("/")
-  tab.set_frame_rate(20)
-  tab
-}
-
 fn open_with_take(width: Int, height: Int) -> BrowserTab {
-  tab = open_window(width, height)
+  tab = open_touch_screen(width, height)
   record_tap(tab, "a")
   tab
 }
@@ -145,7 +137,7 @@ fn expect_plays_in_view(tab: BrowserTab, window_height: Int) {
 test "a shared take opens in silence, with the whole hide and a Play button in view" {
   set_time_limit(120s)
   (width, height) = each((320, 568), (360, 640), (390, 700))
-  tab = open_window(width, height)
+  tab = open_touch_screen(width, height)
   tab.visit(shared_link())
   wait(1s)
   expect heard().is_empty()
@@ -157,7 +149,7 @@ test "in any upright window, whenever a shared take asks for Play, that's in vie
 
   // These are the narrowest, the squarest, and those on each side of the change of layout.
   (width, height) = each((320, 568), (568, 568), (832, 832), (833, 833), (1300, 1300))
-  tab = open_window(width, height)
+  tab = open_touch_screen(width, height)
 
   // The tunes that she has changed are listed above the hide, and push it down.
   for _ in 0..each(0, 14) {

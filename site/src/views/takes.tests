@@ -1,27 +1,20 @@
-import test_tabs { BoundingBox, BrowserTab, css, open_blank_tab, wait }
+import test_tabs { BoundingBox, BrowserTab, css, wait }
 import ../helpers/fake_speaker { FakeSpeaker }
+import ../helpers/openers { open_touch_screen }
 import ../helpers/readers { is_whole }
 import ../helpers/take_steps { listed, record_tap }
 import ../sound/speaker { Speaker }
 
 with test_tabs, Speaker = FakeSpeaker {}
 
-fn open_phone() -> BrowserTab {
-  tab = open_blank_tab()
-  tab.add_touch_screen()
-
-  // This is tall enough that no touch scrolls the page.
-  tab.resize(390, 1400)
-  tab.visit("/")
-  tab.set_frame_rate(20)
-  tab
-}
+// No touch scrolls a window that's this tall.
+const height = 1400
 
 fn instrument(tab: BrowserTab) -> List<BoundingBox> { tab.bounding_boxes(css(".pad, .log")) }
 
 test "on a phone the controls can be read whole, and recording doesn't move the instrument" {
   set_time_limit(120s)
-  tab = open_phone()
+  tab = open_touch_screen(390, height)
   at_first = instrument(tab)
   for _ in 0..3 {
     tab.tap("Record")
@@ -43,7 +36,7 @@ test "on a phone the controls can be read whole, and recording doesn't move the 
 
 test "one touch deletes one take, though the next moves under her finger" {
   set_time_limit(120s)
-  tab = open_phone()
+  tab = open_touch_screen(390, height)
   for key in ["a", "s", "d"] { record_tap(tab, key) }
 
   tab.tap("Delete Take 1")
