@@ -1,7 +1,7 @@
 // Listening back with her timing evened out.
 import test_tabs { BrowserTab, css, open_tab, wait }
 import ./helpers/fake_speaker { FakeSpeaker, heard, heard_after }
-import ./helpers/readers { dots_by_stripe }
+import ./helpers/readers { dots_by_stripe, is_on }
 import ./helpers/sessions { Step, end_run, open_session, take_step }
 import ./helpers/take_steps { AlwaysInSight, hear_out, link_to, record_tap, wait_for_the_end }
 import ./rules/notes { Strike }
@@ -11,8 +11,6 @@ import ./views/stage { Sight }
 with test_tabs, Speaker = FakeSpeaker {}, Sight = AlwaysInSight {}
 
 const switch = "Even out my timing"
-
-fn is_on(tab: BrowserTab) -> Bool { tab.attribute(switch, "aria-checked") == "true" }
 
 // Each press is timed from pressing Record.
 fn record(presses: [(Int, Str)], stop_ms: Int) -> BrowserTab {
@@ -43,9 +41,9 @@ fn places(tab: BrowserTab) -> List<Text> { dots_by_stripe(tab).flat_map(dots => 
 test "with the switch on, her notes sound and are drawn midway, at each pace" {
   set_time_limit(120s)
   tab = record_limp()
-  expect not is_on(tab) and hear_out(tab, "Take 1") == limp
+  expect not is_on(tab, switch) and hear_out(tab, "Take 1") == limp
   expect places(tab) == ["0,118", "144,85", "240,316", "340.8,349", "480,283"]
-  expect hear_out(tab, switch) == evenly(500) and is_on(tab)
+  expect hear_out(tab, switch) == evenly(500) and is_on(tab, switch)
   expect places(tab) == ["0,118", "120,85", "240,316", "360,349", "480,283"]
   expect hear_out(tab, "Half speed") == evenly(1000)
   expect hear_out(tab, "Double speed") == evenly(250)
@@ -98,11 +96,11 @@ test "flipping it starts the take over, and it stays on until she leaves the pag
   wait(500ms)
   expect heard_after(earlier) == [(0, 9), (600, 2), (1000, 8)]
 
-  expect hear_out(tab, "Take 1") == evenly(500) and is_on(tab)
+  expect hear_out(tab, "Take 1") == evenly(500) and is_on(tab, switch)
   record_tap(tab, "a")
-  expect hear_out(tab, "Take 2") == [(0, 0)] and is_on(tab)
+  expect hear_out(tab, "Take 2") == [(0, 0)] and is_on(tab, switch)
   tab.reload()
-  expect not is_on(tab) and hear_out(tab, "Take 1") == limp
+  expect not is_on(tab, switch) and hear_out(tab, "Take 1") == limp
 }
 
 test "flipping it starts a paused take over, and a note that was waiting never sounds" {

@@ -1,7 +1,9 @@
 // Listening back to a take, and leaving it.
 import sim { always }
 import test_tabs { BrowserTab, css, open_tab, wait }
-import ./helpers/fake_speaker { FakeSpeaker, heard, heard_after, latest_gains }
+import ./helpers/fake_speaker {
+  FakeSpeaker, behind_gain, even_gain, forward_gain, has_forward, heard, heard_after, latest_gains,
+}
 import ./helpers/openers { open_playing }
 import ./helpers/readers { dots_by_stripe, score, speed, stripe_names }
 import ./helpers/take_steps {
@@ -55,7 +57,8 @@ test "her taps come back in order and by the right player, at each pace" {
   tab = record_three_taps()
   tab.click("You")
   expect hear_out(tab, "Take 1") == three_taps
-  expect Speaker.strike.calls[6..].map(call => call.args.gain) == [0.09, 1.0, 1.0, 1.0, 0.09]
+  expect Speaker.strike.calls[6..].map(call => call.args.gain)
+    == [behind_gain, forward_gain, forward_gain, forward_gain, behind_gain]
   expect hear_out(tab, "Half speed") == [(0, 7), (1100, 8), (1900, 0), (1900, 2), (2000, 1)]
   expect hear_out(tab, "Double speed") == [(0, 7), (275, 8), (475, 0), (475, 2), (500, 1)]
   expect hear_out(tab, "As played") == three_taps
@@ -162,7 +165,7 @@ test "phantoms come forward in a take as in the duet, and a pause loses no note"
   tab.click("Take 1")
   wait(3s)
   expect stripe_names(tab) == ["High phantom", "Middle phantom", "Low phantom"]
-  expect latest_gains(heard().size - bars.size).all(((_, gain)) => gain == 0.6)
+  expect latest_gains(heard().size - bars.size).all(((_, gain)) => gain == even_gain)
 
   tab.click("Low phantom")
   before_choice = heard().size
@@ -172,8 +175,7 @@ test "phantoms come forward in a take as in the duet, and a pause loses no note"
   wait(10s)
   expect heard().size - bars.size == before_pause
   _ = hear_out(tab, "Play")
-  expect latest_gains(heard().size - before_choice)
-    .all(((bar, gain)) => gain == (if bar <= 1 { 1.0 } else { 0.09 }))
+  expect has_forward(heard().size - before_choice, bar => bar <= 1)
 
   played = heard_after(bars.size)
   expect played.map(note => note.1) == bars[..77]
@@ -189,13 +191,13 @@ test "a highlight carries over from the duet to a take, and back" {
   tab.click("High phantom")
   tab.click("Stop recording")
   _ = hear_out(tab, "Take 1")
-  expect latest_gains(8).all(((bar, gain)) => gain == (if bar > 4 { 1.0 } else { 0.09 }))
+  expect has_forward(8, bar => bar > 4)
 
   tab.click("Low phantom")
   tab.click("Back to playing")
   tab.click("Play")
   wait(2s)
-  expect latest_gains(8).all(((bar, gain)) => gain == (if bar > 4 { 0.09 } else { 1.0 }))
+  expect has_forward(8, bar => bar <= 4)
 }
 
 test "choosing the pace that's set already doesn't start a take over, playing or paused" {

@@ -1,9 +1,11 @@
 // Keeping hold of a melody while she misses notes, and its stripe breaks up or ends.
 import random
 import test_tabs { BrowserTab, css, wait }
-import ./helpers/fake_speaker { FakeSpeaker, heard, latest_gains }
+import ./helpers/fake_speaker {
+  FakeSpeaker, behind_gain, even_gain, forward_gain, has_forward, heard, latest_gains,
+}
 import ./helpers/openers { open_playing }
-import ./helpers/readers { dots, stripe_names }
+import ./helpers/readers { dot_bars, forward_names, stripe_names }
 import ./helpers/sessions { Step, take_step }
 import ./rules/tunes { Preset }
 import ./sound/speaker { Speaker }
@@ -16,10 +18,6 @@ fn leave_out_her_part(tab: BrowserTab, time: Duration) {
   tab.click(her_part_switch)
   wait(time)
   tab.click(her_part_switch)
-}
-
-fn forward_names(tab: BrowserTab) -> List<Text> {
-  tab.texts(css(".choice[aria-pressed=true] strong"))
 }
 
 test "the phantom that she chose is still forward after she misses a note" {
@@ -35,7 +33,7 @@ test "the phantom that she chose is still forward after she misses a note" {
   for time in [4s, 10s] {
     wait(time)
     expect forward_names(tab) == ["{name} phantom"]
-    expect latest_gains(24).all(((bar, gain)) => gain == (if bars.has(bar) { 1.0 } else { 0.09 }))
+    expect has_forward(24, bar => bars.has(bar))
   }
 
   // Every other note has come, on its own bar and at its own time.
@@ -52,16 +50,17 @@ test "a highlight waits on her partner's stripe while she rests, and then comes 
   tab.click(her_part_switch)
   wait(3s)
   expect tab.texts(css(".about")) == ["Your partner alone"]
-  expect forward_names(tab) == ["Single stripe"] and latest_gains(2) == [(0, 1.0), (0, 1.0)]
+  expect forward_names(tab) == ["Single stripe"]
+    and latest_gains(2) == [(0, forward_gain), (0, forward_gain)]
 
   tab.click(her_part_switch)
   wait(1s)
   expect stripe_names(tab) == ["High stripe", "Low stripe"]
   expect forward_names(tab) == ["High stripe"]
-  expect latest_gains(4).all(((bar, gain)) => gain == (if bar == 9 { 1.0 } else { 0.09 }))
+  expect has_forward(4, bar => bar == 9)
 
   if each(true, false) { tab.click("High stripe") } else { tab.press("escape") }
-  expect forward_names(tab).is_empty() and latest_gains(4).all(((_, gain)) => gain == 0.6)
+  expect forward_names(tab).is_empty() and latest_gains(4).all(((_, gain)) => gain == even_gain)
 }
 
 test "a highlight that has passed to another stripe only leaves it for a nearer one" {
@@ -92,11 +91,8 @@ table Melody  | tune: Preset | place: Int | lowest: Int | highest: Int {
 
 // The time and the bar of each of a stripe's last five notes on the hide.
 fn last_drawn(tab: BrowserTab, stripe: Str) -> List<(F64, Int)> {
-  places = dots(tab, stripe)
-  places[max(0, places.size - 5)..].filter_map(place => {
-    (x, y) = place.cut(',')
-    (try x.to_float(), (349 - (try (try y).to_int())) / 33)
-  })
+  drawn = dot_bars(tab, stripe)
+  drawn[max(0, drawn.size - 5)..]
 }
 
 fn pitch_of(drawn: [(F64, Int)]) -> Int { 10 * drawn.sum(note => note.1) / drawn.size }
@@ -104,12 +100,12 @@ fn pitch_of(drawn: [(F64, Int)]) -> Int { 10 * drawn.sum(note => note.1) / drawn
 fn expect_nearest_is_forward(tab: BrowserTab, pitch: Int) {
   expect tab.count(css(".stripe.forward")) == 1 and tab.count(css(".forward.sounding")) == 1
   forward = last_drawn(tab, ".stripe.forward")
-  var latest = forward.map(((x, bar)) => (x, (bar, 1.0)))
+  var latest = forward.map(((x, bar)) => (x, (bar, forward_gain)))
   for place in 1..=tab.count(css(".stripe")) {
     other = last_drawn(tab, ".stripe.sounding.behind:nth-of-type({place})")
     if other.is_empty() { continue }
     expect (pitch_of(forward) - pitch).abs() <= (pitch_of(other) - pitch).abs()
-    latest.extend(other.map(((x, bar)) => (x, (bar, 0.09))))
+    latest.extend(other.map(((x, bar)) => (x, (bar, behind_gain))))
   }
 
   // The sound, the list and the advice are about that same stripe.
@@ -148,6 +144,7 @@ test "however she slips, the nearest stripe is forward, and soon that's her melo
   wait(4s)
   expect_nearest_is_forward(tab, pitch)
   for (bar, gain) in latest_gains(8) {
-    expect (bar, gain) == (bar, if melody.lowest <= bar <= melody.highest { 1.0 } else { 0.09 })
+    expect (bar, gain)
+      == (bar, if melody.lowest <= bar <= melody.highest { forward_gain } else { behind_gain })
   }
 }

@@ -1,6 +1,8 @@
 import sim { always }
 import test_tabs { BrowserTab, css, open_tab, wait }
-import ./helpers/fake_speaker { FakeSpeaker, heard, latest_gains }
+import ./helpers/fake_speaker {
+  FakeSpeaker, behind_gain, even_gain, forward_gain, has_forward, heard, latest_gains,
+}
 import ./helpers/openers { open_playing }
 import ./helpers/readers { dots, dots_by_stripe, score, speed, stripe_names }
 import ./helpers/sessions { Step, end_run, open_session, take_step }
@@ -86,13 +88,13 @@ test "a chosen stripe stays forward while she plays on, until it's let go" {
   wait(2s)
   tab.click("High phantom")
   wait(6s)
-  expect latest_gains(40).all(((bar, gain)) => gain == (if bar > 4 { 1.0 } else { 0.09 }))
+  expect has_forward(40, bar => bar > 4)
   expect tab.attribute("High phantom", "aria-pressed") == "true"
 
   tab.press("2")
-  expect latest_gains(5).all(((bar, gain)) => gain == (if bar > 4 { 0.09 } else { 1.0 }))
+  expect has_forward(5, bar => bar <= 4)
   tab.press(each("2", "escape"))
-  expect latest_gains(5).all(((_, gain)) => gain == 0.6)
+  expect latest_gains(5).all(((_, gain)) => gain == even_gain)
 }
 
 test "each of three phantoms comes forward by its digit" {
@@ -101,7 +103,7 @@ test "each of three phantoms comes forward by its digit" {
   wait(2s)
   tab.press(digit)
   expect tab.attribute("{name} phantom", "aria-pressed") == "true"
-  expect latest_gains(6).all(((bar, gain)) => gain == (if bars.has(bar) { 1.0 } else { 0.09 }))
+  expect has_forward(6, bar => bars.has(bar))
 }
 
 test "a waiting note comes forward when her tap draws it into the chosen stripe" {
@@ -110,16 +112,17 @@ test "a waiting note comes forward when her tap draws it into the chosen stripe"
 
   tab.press("1")
   wait(350ms)
-  expect latest_gains(1) == [(7, 0.09)]
+  expect latest_gains(1) == [(7, behind_gain)]
   tab.press("h")
-  expect latest_gains(2) == [(7, 1.0), (5, 1.0)]
+  expect latest_gains(2) == [(7, forward_gain), (5, forward_gain)]
 }
 
 test "a note begins at the right loudness, and isn't just turned down afterward" {
   tab = open_playing()
   tab.click("You")
   wait(700ms)
-  expect Speaker.strike.calls.map(call => call.args.gain) == [0.09, 1.0, 0.09, 1.0]
+  expect Speaker.strike.calls.map(call => call.args.gain)
+    == [behind_gain, forward_gain, behind_gain, forward_gain]
   expect tab.count(css(".dot.partner.behind")) == 2 and tab.count(css(".dot.you.behind")) == 0
 }
 
@@ -225,7 +228,7 @@ test "when the chosen stripe ends, the nearest one comes forward" {
   expect tab.texts(css(".about"))[1] == "You alone"
   tab.click("Middle stripe")
   wait(1s)
-  expect latest_gains(5).all(((_, gain)) => gain == 0.09)
+  expect latest_gains(5).all(((_, gain)) => gain == behind_gain)
   wait(1s)
-  expect latest_gains(5).all(((bar, gain)) => gain == (if bar > 4 { 0.09 } else { 1.0 }))
+  expect has_forward(5, bar => bar <= 4)
 }

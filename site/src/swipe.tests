@@ -2,7 +2,7 @@
 import test_tabs { BrowserTab, css, wait }
 import ./helpers/fake_speaker { FakeSpeaker }
 import ./helpers/openers { open_touch_screen }
-import ./helpers/readers { score }
+import ./helpers/readers { forward_names, score }
 import ./sound/speaker { Speaker }
 
 with test_tabs, Speaker = FakeSpeaker {}
@@ -51,8 +51,6 @@ fn open_with_phantoms() -> BrowserTab {
   tab
 }
 
-fn forward(tab: BrowserTab) -> List<Text> { tab.texts(css(".choice[aria-pressed=true] strong")) }
-
 // Where the highest dot that shows is now, from the top left corner of the page.
 fn on_high_phantom(tab: BrowserTab) -> (F64, F64) {
   showing = tab.bounding_boxes(css(".stripe .dot")).filter(dot => 20.0 < dot.x < 290.0)
@@ -72,12 +70,12 @@ test "a swipe from the forward stripe only scrolls, and a tap lets it go" {
   tab.click("High phantom")
   touch_high_phantom(tab, then_swipe_up_by: 120.0)
   tab.finger_up()
-  expect scrolled(tab) > 80.0 and forward(tab) == ["High phantom"]
+  expect scrolled(tab) > 80.0 and forward_names(tab) == ["High phantom"]
   tab.scroll_by(css(".chooser"), 0.0, -2000.0)
   wait(500ms)
   touch_high_phantom(tab)
   tab.finger_up()
-  expect forward(tab).is_empty()
+  expect forward_names(tab).is_empty()
 }
 
 test "a tap brings a stripe forward while another finger holds the pad, though it drifts away" {
@@ -87,7 +85,7 @@ test "a tap brings a stripe forward while another finger holds the pad, though i
   touch_high_phantom(tab)
   wait(each(0ms, 300ms))
   tab.finger_up()
-  expect forward(tab) == ["High phantom"] and tab.count(css(".pad.down")) == 1
+  expect forward_names(tab) == ["High phantom"] and tab.count(css(".pad.down")) == 1
 }
 
 test "a swipe drags a note just if it starts within 24 pixels of its center, and else scrolls" {
@@ -160,7 +158,7 @@ test "a swipe from a stripe chooses nothing even while the pad is held, when it 
   tab.finger_down("Your next note", 30.0, 30.0, finger: 2)
   touch_high_phantom(tab, then_swipe_up_by: 120.0)
   tab.finger_up()
-  expect forward(tab).is_empty()
+  expect forward_names(tab).is_empty()
 }
 
 test "a tap anywhere in a column still moves its note there, and it can be dragged from there" {

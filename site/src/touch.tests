@@ -1,7 +1,8 @@
 // Using the page with one hand while the other plays.
 import test_tabs { BrowserTab, css, wait }
-import ./helpers/fake_speaker { FakeSpeaker, latest_gains }
+import ./helpers/fake_speaker { FakeSpeaker, has_forward }
 import ./helpers/openers { open_touch_screen }
+import ./helpers/readers { is_on }
 import ./sound/speaker { Speaker }
 
 with test_tabs, Speaker = FakeSpeaker {}
@@ -15,7 +16,7 @@ test "a second finger brings a stripe forward while the first holds the pad" {
   tab.finger_down("High phantom", 20.0, 20.0, finger: 2)
   tab.finger_up(finger: 2)
   wait(1s)
-  expect latest_gains(8).all(((bar, gain)) => gain == (if bar > 4 { 1.0 } else { 0.09 }))
+  expect has_forward(8, bar => bar > 4)
   expect tab.count(css(".pad.down")) == 1
 }
 
@@ -31,11 +32,6 @@ fn touch(tab: BrowserTab, target: Str, other_hand: OtherHand) {
 
   tab.finger_up()
   if other_hand == :holding_the_pad { tab.finger_up(finger: 2) }
-}
-
-fn is_on(tab: BrowserTab, target: Str) -> Bool {
-  (tab.attribute(target, "aria-pressed") else tab.attribute(target, "aria-checked") else "")
-    == "true"
 }
 
 const toggles: List<Text> = [

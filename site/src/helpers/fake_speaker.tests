@@ -2,6 +2,11 @@
 import ../rules/notes { Bar }
 import ../sound/speaker { Speaker }
 
+// These aren't taken from rules/mix, so that a slip there fails a test.
+pub const behind_gain = 0.09
+pub const even_gain = 0.6
+pub const forward_gain = 1.0
+
 pub data FakeSpeaker {}
 
 pub FakeSpeaker is Speaker {
@@ -29,4 +34,10 @@ pub fn latest_gains(count: Int) -> List<(Int, F64)> {
     change = changes.last_where(other => other.args.id == call.args.id)
     (Int(call.args.bar), change?.args.gain else call.args.gain)
   })
+}
+
+// Of this many of the latest notes, those on the chosen bars are forward, and the rest are behind.
+pub fn has_forward(count: Int, is_chosen: fn(Int) -> Bool) -> Bool {
+  latest_gains(count)
+    .all(((bar, gain)) => gain == (if is_chosen(bar) { forward_gain } else { behind_gain }))
 }

@@ -1,11 +1,25 @@
 // Helpers that read back what the page shows.
 import test_tabs { BrowserTab, css }
 
+// These aren't taken from views/shapes, so that a slip there fails a test.
+const lowest_bar_y = 349
+const bar_spacing = 33
+
+pub fn y_of(bar: Int) -> Int { lowest_bar_y - bar_spacing * bar }
+
 // Where the dots in one group of the hide are, in the order that they're drawn.
 pub fn dots(tab: BrowserTab, group: Str) -> List<Text> {
   List.filled_by(tab.count(css("{group} .dot")), i => {
     transform = tab.attribute(css("{group} .dot:nth-of-type({i + 1})"), "transform") else ""
     transform.replace("translate(", "").replace(")", "")
+  })
+}
+
+// How far along each of those dots is, and the bar that it's drawn at.
+pub fn dot_bars(tab: BrowserTab, group: Str) -> List<(F64, Int)> {
+  dots(tab, group).map(place => {
+    [x, y] = place.split(',').list().filter_map(part => part.to_float()) else panic("no point")
+    (x, ((F64(lowest_bar_y) - y) / F64(bar_spacing)).to_int() else panic("no bar"))
   })
 }
 
@@ -17,6 +31,16 @@ pub fn dots_by_stripe(tab: BrowserTab) -> List<List<Text>> {
 pub fn speed(tab: BrowserTab) -> Text { tab.texts(css(".pace b")).join("") }
 
 pub fn stripe_names(tab: BrowserTab) -> List<Text> { tab.texts(css(".choice strong")) }
+
+pub fn forward_names(tab: BrowserTab) -> List<Text> {
+  tab.texts(css(".choice[aria-pressed=true] strong"))
+}
+
+// Whether a switch is on, or another button is chosen.
+pub fn is_on(tab: BrowserTab, target: Str) -> Bool {
+  is_switch = tab.attribute(target, "role") == "switch"
+  tab.attribute(target, if is_switch { "aria-checked" } else { "aria-pressed" }) == "true"
+}
 
 // The bars of both parts in the order that they're played, as digits.
 pub fn score(tab: BrowserTab) -> Text {

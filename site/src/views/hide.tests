@@ -1,7 +1,7 @@
 // Holds what the hide draws, and what the list says of it, against what the speaker was given.
 import test_tabs { BrowserTab, css, open_tab, wait }
-import ../helpers/fake_speaker { FakeSpeaker }
-import ../helpers/readers { dots, dots_by_stripe }
+import ../helpers/fake_speaker { FakeSpeaker, forward_gain }
+import ../helpers/readers { dot_bars, dots_by_stripe, y_of }
 import ../helpers/sessions { Step, open_session, take_step }
 import ../helpers/take_steps { AlwaysInSight }
 import ../sound/speaker { Speaker }
@@ -12,16 +12,12 @@ with test_tabs, Speaker = FakeSpeaker {}, Sight = AlwaysInSight {}
 data Mark { x: F64, bar: Int, is_hers: Bool }
 
 fn marks(tab: BrowserTab, stripe: Str) -> List<Mark> {
-  places = dots(tab, stripe)
-  List.filled_by(places.size, i => {
-    [x, y] = places[i].split(',').list().filter_map(part => part.to_float()) else panic("no point")
+  drawn = dot_bars(tab, stripe)
+  List.filled_by(drawn.size, i => {
+    (x, bar) = drawn[i]
     dot = "{stripe} .dot:nth-of-type({i + 1})"
     expect tab.is_visible(css(dot))
-    Mark {
-      x,
-      bar: ((349.0 - y) / 33.0).to_int() else panic("no bar"),
-      is_hers: tab.is_visible(css("{dot}.you")),
-    }
+    Mark { x, bar, is_hers: tab.is_visible(css("{dot}.you")) }
   })
 }
 
@@ -33,7 +29,7 @@ fn drawn_stripes(tab: BrowserTab) -> List<List<Mark>> {
     outline = tab.attribute(css("{stripe} .band"), "d") else ""
     expect tab.is_visible(css("{stripe} .band")) and not found.is_empty()
     for mark in found {
-      y = 349 - 33 * mark.bar
+      y = y_of(mark.bar)
       expect outline.contains(" {mark.x},{y - 27} ") and outline.contains(" {mark.x},{y + 27} ")
     }
 
@@ -63,7 +59,7 @@ fn expect_hide_shows_what_was_heard(tab: BrowserTab, opened: Moment) {
 
   played = List.filled_by(drawn.size, i => {
     call = struck[struck.size - drawn.size + i]
-    Mark { x: drawn[i].x, bar: call.args.bar, is_hers: call.args.gain == 1.0 }
+    Mark { x: drawn[i].x, bar: call.args.bar, is_hers: call.args.gain == forward_gain }
   })
 
   for mark in played {
