@@ -1,6 +1,6 @@
 import test_tabs { BrowserTab, css, open_tab, wait }
 import ./helpers/fake_speaker { FakeSpeaker }
-import ./helpers/readers { score }
+import ./helpers/readers { changed_tunes, her_part, is_changed_in, score }
 import ./rules/notes { Bar }
 import ./rules/tunes { Preset }
 import ./sound/speaker { Speaker }
@@ -18,27 +18,11 @@ type Move = keep_tune | choose(Preset) | invent | open_link(Preset) | reload
 data Turn { is_in_second_tab: Bool, move: Move, then_set_bar: Bar? }
 type Turns = List<Turn> where it.size <= 5
 
-// These are much quicker than finding the controls by their labels.
-fn her_part(tab: BrowserTab) -> Text { tab.attribute(css("polyline.you"), "points") else "" }
-
-fn is_changed_in(tab: BrowserTab) -> Bool { tab.is_enabled(css(".parts .end")) }
-
 fn names_in(tab: BrowserTab) -> List<Text> { tab.texts(css(".tunes [aria-pressed]")) }
 
 fn expect_no_name_twice(tab: BrowserTab) {
   names = names_in(tab)
   expect names.size >= 4 and Set.of(names).size == names.size
-}
-
-// Each tune on offer that differs from how it came.
-fn changed_tunes(tab: BrowserTab) -> List<Text> {
-  var found = List<Text>()
-  for place in 1..=tab.count(css(".tunes [aria-pressed]")) {
-    tab.press_in(css(".tunes button:nth-of-type({place})"), "enter")
-    if is_changed_in(tab) { found.push(her_part(tab)) }
-  }
-
-  found.sorted()
 }
 
 test "whatever she does in two tabs, a later visit has just the tunes that she changed" (
@@ -187,39 +171,6 @@ test "the page has its own tunes if what was saved can't be read" {
   tab.reload()
   tab.type("Your note 2", "5")
   expect score(tab) == "711522918700711822716600"
-}
-
-test "a slip onto Restore can be undone" {
-  tab = open_tab("/")
-  tab.type("Your note 2", "5")
-  tab.click("Restore the tune")
-  tab.click("Undo")
-  expect score(tab) == "711522918700711822716600"
-}
-
-type Meanwhile = nothing | another_tune | a_change_here | a_change_elsewhere | inventions
-
-test "Undo brings back just the tune that was restored, and never costs a later change" {
-  tab = open_tab("/")
-  title = each("Waterhole", "Invention 1")
-  if title != "Waterhole" { tab.click("Invent a tune") }
-  tab.type("Your note 2", "5")
-  hers = her_part(tab)
-  tab.click("Restore the tune")
-  expect her_part(tab) != hers
-
-  meanwhile = each(Meanwhile.all)
-  if meanwhile is :another_tune | :a_change_elsewhere { tab.click("Gallop") }
-  if meanwhile is :a_change_here | :a_change_elsewhere { tab.type("Your note 3", "4") }
-  if meanwhile == :inventions { tab.click("Invent a tune") }
-  later = if is_changed_in(tab) { [her_part(tab)] } else { List<Text>() }
-  if meanwhile == :a_change_here {
-    expect not tab.is_visible("Undo") and changed_tunes(tab) == later
-  } else {
-    tab.click("Undo")
-    expect her_part(tab) == hers and tab.attribute(title, "aria-pressed") == "true"
-    expect changed_tunes(tab) == (later + [hers]).sorted()
-  }
 }
 
 test "the bars that she writes by playing are kept, even if she leaves at once" {

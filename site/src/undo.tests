@@ -1,7 +1,7 @@
 // Restoring a tune, and the offer to undo that.
 import test_tabs { BrowserTab, css, open_blank_tab, open_tab, wait }
 import ./helpers/fake_speaker { FakeSpeaker }
-import ./helpers/readers { score }
+import ./helpers/readers { changed_tunes, her_part, is_changed_in, score }
 import ./sound/speaker { Speaker }
 
 with test_tabs, Speaker = FakeSpeaker {}
@@ -11,6 +11,39 @@ fn offers(tab: BrowserTab) -> List<Text> { tab.texts(css(".toast > span")).sorte
 fn press_on_offer(tab: BrowserTab, title: Str, button: Str) {
   place = tab.texts(css(".toast > span")).find("Restored {title}.") else panic("it isn't offered")
   tab.press_in(css(".toast:nth-of-type({place + 1}) button", text: button), "enter")
+}
+
+test "a slip onto Restore can be undone" {
+  tab = open_tab("/")
+  tab.type("Your note 2", "5")
+  tab.click("Restore the tune")
+  tab.click("Undo")
+  expect score(tab) == "711522918700711822716600"
+}
+
+type Meanwhile = nothing | another_tune | a_change_here | a_change_elsewhere | inventions
+
+test "Undo brings back just the tune that was restored, and never costs a later change" {
+  tab = open_tab("/")
+  title = each("Waterhole", "Invention 1")
+  if title != "Waterhole" { tab.click("Invent a tune") }
+  tab.type("Your note 2", "5")
+  hers = her_part(tab)
+  tab.click("Restore the tune")
+  expect her_part(tab) != hers
+
+  meanwhile = each(Meanwhile.all)
+  if meanwhile is :another_tune | :a_change_elsewhere { tab.click("Gallop") }
+  if meanwhile is :a_change_here | :a_change_elsewhere { tab.type("Your note 3", "4") }
+  if meanwhile == :inventions { tab.click("Invent a tune") }
+  later = if is_changed_in(tab) { [her_part(tab)] } else { List<Text>() }
+  if meanwhile == :a_change_here {
+    expect not tab.is_visible("Undo") and changed_tunes(tab) == later
+  } else {
+    tab.click("Undo")
+    expect her_part(tab) == hers and tab.attribute(title, "aria-pressed") == "true"
+    expect changed_tunes(tab) == (later + [hers]).sorted()
+  }
 }
 
 fn restore_two_tunes() -> BrowserTab {
@@ -173,7 +206,7 @@ type Turns = List<Turn> where it.size <= 8
 
 data Promise { window: Int, piece: Piece, forgotten: Int, until_s: Int }
 
-// What the ticket says that she should have.
+// What she should have, by README.md's rule for Restore and its Undo.
 data Model { bars: List<Int>, promises: List<Promise> = [], now_s: Int = 0 }
 
 fn Model.set(edit self, piece: Piece, bar: Int) {

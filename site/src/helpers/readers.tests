@@ -49,6 +49,22 @@ pub fn score(tab: BrowserTab) -> Text {
     .join("")
 }
 
+// These are much quicker than finding the controls by their labels.
+pub fn her_part(tab: BrowserTab) -> Text { tab.attribute(css("polyline.you"), "points") else "" }
+
+pub fn is_changed_in(tab: BrowserTab) -> Bool { tab.is_enabled(css(".parts .end")) }
+
+// Her part in each listed tune that differs from how it came.
+pub fn changed_tunes(tab: BrowserTab) -> List<Text> {
+  var found = List<Text>()
+  for place in 1..=tab.count(css(".tunes [aria-pressed]")) {
+    tab.press_in(css(".tunes button:nth-of-type({place})"), "enter")
+    if is_changed_in(tab) { found.push(her_part(tab)) }
+  }
+
+  found.sorted()
+}
+
 // Whether all of a control is within a window of this width, with none of its words cut off.
 pub fn is_whole(tab: BrowserTab, target: Str, window_width: F64) -> Bool {
   box = tab.bounding_box(target)
