@@ -6,7 +6,7 @@ import storage
 import widgets/toasts
 import ./rules/drafts as drafting { Drafts }
 import ./rules/invention
-import ./rules/menu as menus { Entry, Menu, Offer }
+import ./rules/menu as menus { Entry, ListedTune, Menu }
 import ./rules/notes { Bar }
 import ./rules/tunes { Preset, Pulse, Tune }
 
@@ -14,7 +14,9 @@ live drafts = storage.slot("drafts", Drafts())
 
 pub var menu = presets_and(@drafts.value)
 pub var chosen = entry_of(:waterhole)
-var has_invented = false
+
+// This is true from her first invention of the visit, so that it can't replace a preset or a link.
+var may_replace_last_tune = false
 
 pub live tune = @drafts.value.tune(@chosen)
 pub live is_changed = @tune != @chosen.original
@@ -23,22 +25,22 @@ fn entry_of(preset: Preset) -> Entry { Entry { title: preset.title, original: pr
 
 fn presets_and(kept: Drafts) -> Menu {
   entries = Preset.all.map(entry_of) + kept.tunes.keys()
-  Menu(entries.map(entry => Offer { entry, name: kept.names.get(entry) else entry.title }))
+  Menu(entries.map(entry => ListedTune { entry, name: kept.names.get(entry) else entry.title }))
 }
 
 // This changes what was last saved, which may be newer than what this window shows.
 fn change_drafts<R: Owned>(make_change: pure fn(edit Drafts) -> R) -> R {
-  offers = @menu.offers
+  listed = @menu.listed
   @drafts.change(it => {
     answer = make_change(edit it)
-    it.keep_names(offers)
+    it.keep_names(listed)
     answer
   })
 }
 
-// A tune that isn't on offer yet is added.
+// A tune that isn't listed yet is added.
 pub fn choose(entry: Entry) {
-  @menu.add(Offer { entry, name: entry.title })
+  @menu.add(ListedTune { entry, name: entry.title })
   @chosen = entry
 }
 
@@ -48,7 +50,7 @@ pub fn set_bar(pulse: Pulse, bar: Bar) {
   change_drafts(kept => kept.set_bar(edited, pulse, bar))
 }
 
-// Each Restore has its own offer, which ends if she changes that tune again in any window.
+// Each Restore has its own Undo, which ends if she changes that tune again in any window.
 pub action restore() {
   overlap if running
 
@@ -70,21 +72,22 @@ pub action restore() {
   }
 }
 
-// A new invention takes the place of the last one, unless she has made that one her own.
+// A new invention replaces the last listed tune, unless she has changed that. It's usually the
+// latest invention, but an Undo can list an earlier one after it, and then the latest one stays.
 pub fn invent() {
   invented = invention.invent(Random.below(1_000_000_000)) else panic("most drafts pass")
-  title = "Invention {1 + (@menu.offers.filter_map(invention_number).max() else 0)}"
-  if @has_invented
-      and @menu.offers.last() is some(last)
+  title = "Invention {1 + (@menu.listed.filter_map(invention_number).max() else 0)}"
+  if @may_replace_last_tune
+      and @menu.listed.last() is some(last)
       and not @drafts.value.tunes.has(last.entry) {
     @menu.remove_last()
   }
 
-  @has_invented = true
+  @may_replace_last_tune = true
   choose(Entry { title, original: invented })
 }
 
-fn invention_number(of: Offer) -> Int? { (try of.name.strip_prefix("Invention ")).to_int() }
+fn invention_number(of: ListedTune) -> Int? { (try of.name.strip_prefix("Invention ")).to_int() }
 
 task open_shared_tune {
   digits = router.query("tune") else return

@@ -10,7 +10,7 @@ import ./session/clock
 import ./session/fingers
 import ./session/performance
 import ./session/replay
-import ./shelf { Listed }
+import ./shelf { ListedTake }
 import ./sound/speaker { Speaker }
 
 pub var has_begun = false
@@ -48,19 +48,19 @@ pub fn pause() {
 
 pub fn toggle_playing() {
   if @is_playing { return pause() }
-  if replay.is_over and copy replay.chosen is some(listed) { pause_at_start_of(listed) }
+  if replay.is_over and copy replay.chosen is some(listed_take) { pause_at_start_of(listed_take) }
   play()
 }
 
-pub fn listen_to(listed: Listed) {
-  pause_at_start_of(listed)
+pub fn listen_to(listed_take: ListedTake) {
+  pause_at_start_of(listed_take)
   play()
 }
 
-fn pause_at_start_of(listed: Listed) {
+fn pause_at_start_of(listed_take: ListedTake) {
   leave_take()
   pause()
-  replay.open(listed, performance.duet.woven)
+  replay.open(listed_take, performance.duet.woven)
   @has_begun = true
 }
 
@@ -90,7 +90,7 @@ fn restart_take_with_new_settings() {
 
   // A shared take stays silent until she presses Play.
   has_started = @is_playing or current.playback.has_begun()
-  pause_at_start_of(current.listed)
+  pause_at_start_of(current.listed_take)
   if has_started { play() }
 }
 
@@ -164,7 +164,7 @@ task keep_time {
 task open_shared_take {
   restart on shelf.shared
 
-  if shelf.shared is some(listed) { pause_at_start_of(listed) }
+  if shelf.shared is some(listed_take) { pause_at_start_of(listed_take) }
 }
 
 // It may have been deleted in another tab.

@@ -14,7 +14,7 @@ data Kept is Json { number: Int, music: Take }
 
 fn Kept.name(self) -> Text { "Take {@number}" }
 
-pub data Listed { key id: Text, name: Text, music: Take }
+pub data ListedTake { key id: Text, name: Text, music: Take }
 
 // Each take is saved by itself under a new id, so that keeping one can't overwrite another.
 live kept = storage.records<Kept>("takes")
@@ -23,14 +23,14 @@ live kept = storage.records<Kept>("takes")
 live last_number = storage.slot("last_take_number", 0, shows_notice: false)
 
 live own = @kept.all
-  .map((id, hers) => (hers.number, Listed { id, name: hers.name(), music: hers.music }))
+  .map((id, hers) => (hers.number, ListedTake { id, name: hers.name(), music: hers.music }))
   .sorted_by(((number, _)) => number)
-  .map(((_, entry)) => entry)
+  .map(((_, listed_take)) => listed_take)
 
 // The take in the link that opened the page, which isn't kept.
-pub var shared: Listed? = none
+pub var shared: ListedTake? = none
 
-pub live listed = if @shared is some(entry) { [entry] + @own } else { @own }
+pub live listed = if @shared is some(shared) { [shared] + @own } else { @own }
 
 // Tells her if there isn't room for another.
 pub fn check_room() -> Bool {
@@ -49,7 +49,7 @@ pub fn keep(music: Take) {
   @kept.set(page.uuid(), Kept { number, music })
 }
 
-// Each deletion has its own offer, so that a second doesn't cost her the first.
+// Each deletion has its own Undo, so that a second doesn't cost her the first.
 pub action delete(id: Text) {
   overlap if running
 
@@ -61,7 +61,7 @@ pub action delete(id: Text) {
 task open_link {
   code = router.query("take") else return
   if links.read(code) is some(music) {
-    @shared = Listed { id: "shared", name: "Shared take", music }
+    @shared = ListedTake { id: "shared", name: "Shared take", music }
   } else {
     toasts.show(
       "The take in that link couldn't be read. It may have been cut short.",
@@ -70,12 +70,12 @@ task open_link {
   }
 }
 
-pub action copy_link(entry: Listed) {
+pub action copy_link(listed_take: ListedTake) {
   skip if running
 
-  link = "{window.location.origin}{window.location.pathname}?take={links.write(entry.music)}"
+  link = "{window.location.origin}{window.location.pathname}?take={links.write(listed_take.music)}"
   if await Clipboard.write(link) {
-    toasts.show("Copied a link to {entry.name}.", kind: :success)
+    toasts.show("Copied a link to {listed_take.name}.", kind: :success)
   } else {
     toasts.show("This browser wouldn't copy the link. It's {link}", kind: :warning, duration: 0s)
   }

@@ -46,6 +46,16 @@ test "Undo brings back just the tune that was restored, and never costs a later 
   }
 }
 
+test "after an Undo has listed an earlier invention last, the next doesn't replace the latest" {
+  tab = open_tab("/")
+  tab.click("Invent a tune")
+  tab.type("Your note 2", "5")
+  for button in ["Restore the tune", "Invent a tune", "Undo", "Invent a tune"] { tab.click(button) }
+
+  expect tab.texts(css(".tunes [aria-pressed]"))[4..]
+    == ["Invention 2", "Invention 1", "Invention 3"]
+}
+
 fn restore_two_tunes() -> BrowserTab {
   tab = open_tab("/")
   tab.type("Your note 2", "5")

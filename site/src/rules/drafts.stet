@@ -1,6 +1,6 @@
 // Her changes to the tunes, which all of this browser's windows share.
 import json { Json }
-import ./menu { Entry, Offer }
+import ./menu { Entry, ListedTune }
 import ./notes { Bar }
 import ./tunes { Pulse, Tune }
 
@@ -98,10 +98,10 @@ fn Drafts.put(edit self, entry: Entry, tune: Tune) {
 }
 
 // The names are saved too, since the drafts can change places, and their numbers mustn't follow.
-pub fn Drafts.keep_names(edit self, offers: [Offer]) {
+pub fn Drafts.keep_names(edit self, listed: [ListedTune]) {
   claim identical(self, Drafts { ..old self, names: @names })
 
-  for offer in offers { @names[offer.entry] = offer.name }
+  for listed_tune in listed { @names[listed_tune.entry] = listed_tune.name }
 
   @names.retain((entry, _) => @tunes.has(entry))
 }

@@ -2,13 +2,13 @@ import ./tunes { Preset }
 
 // The names that tunes get if they want these, with commas between them.
 fn names_for(wanted: Str) -> Text {
-  offers = wanted.split(',').list()
-  listed = Menu(List.filled_by(offers.size, i => Offer {
+  names = wanted.split(',').list()
+  made = Menu(List.filled_by(names.size, i => ListedTune {
     entry: Entry { title: "{i}", original: Preset.gallop.tune() },
-    name: offers[i],
+    name: names[i],
   }))
 
-  listed.offers.map(offer => offer.name).join(",")
+  made.listed.map(item => item.name).join(",")
 }
 
 test names_for {

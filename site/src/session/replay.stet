@@ -2,12 +2,12 @@
 import ../rules/notes { Note }
 import ../rules/playback { Pace, Playback }
 import ../rules/weave { Weave }
-import ../shelf { Listed }
+import ../shelf { ListedTake }
 import ../sound/speaker { Speaker }
 import ../spotlight
 import ./clock
 
-pub data Listening { listed: Listed, playback: Playback }
+pub data Listening { listed_take: ListedTake, playback: Playback }
 
 // This changes in every frame, so the views ask the live values below.
 pub var listening: Listening? = none
@@ -15,7 +15,7 @@ pub var pace = Pace.as_played
 pub var is_evened = false
 
 pub live is_listening = @listening is not none
-pub live chosen = @listening?.listed
+pub live chosen = @listening?.listed_take
 pub live length_ms = @listening?.playback.length_ms() else 0
 pub live is_over = @listening?.playback.is_over() == true
 
@@ -25,10 +25,10 @@ pub fn set_pace(wanted: Pace) { @pace = wanted }
 pub fn toggle_evening() { @is_evened = not @is_evened }
 
 // `earlier` is what was on the hide before.
-pub fn open(listed: Listed, earlier: Weave) {
+pub fn open(listed_take: ListedTake, earlier: Weave) {
   @listening = Listening {
-    listed,
-    playback: Playback(listed.music, @pace, earlier, is_evened: @is_evened),
+    listed_take,
+    playback: Playback(listed_take.music, @pace, earlier, is_evened: @is_evened),
   }
 }
 

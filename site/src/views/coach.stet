@@ -17,8 +17,8 @@ pub view Coach() {
   <p class="coach" role="status">
     if session.is_playing {
       {advice.advise(@scene).text}
-    } else if replay.chosen is some(entry) {
-      "Paused. Press Play to hear {entry.name}."
+    } else if replay.chosen is some(chosen) {
+      "Paused. Press Play to hear {chosen.name}."
     } else if session.has_begun {
       "Paused. Play any note, and your partner will carry on."
     } else {

@@ -19,16 +19,16 @@ var held = Map<Int, Pulse>()
 
 pub view TunePicker() {
   <div class="tunes" role="group" aria-label="Tune">
-    for index, offer in library.menu.offers key index {
+    for index, listed_tune in library.menu.listed key index {
       <Button
         class="small"
-        aria-pressed={offer.entry == library.chosen}
+        aria-pressed={listed_tune.entry == library.chosen}
         on.press={
           session.leave_take()
-          library.choose(offer.entry)
+          library.choose(listed_tune.entry)
         }
       >
-        {offer.name}
+        {listed_tune.name}
       </Button>
     }
     <Button

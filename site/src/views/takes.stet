@@ -4,7 +4,7 @@ import ../recorder
 import ../rules/playback { Pace }
 import ../session
 import ../session/replay
-import ../shelf { Listed }
+import ../shelf { ListedTake }
 import ./button { Button }
 import ./stage
 import ./transport { Switch }
@@ -21,7 +21,7 @@ pub view Takes() {
       if not shelf.listed.is_empty() { <Deck/> }
     </header>
     <ul tabindex="-1">
-      for entry in shelf.listed { <Row entry={entry}/> }
+      for listed_take in shelf.listed { <Row listed_take={listed_take}/> }
     </ul>
   </section>
 }
@@ -42,38 +42,42 @@ view Deck() {
   </div>
 }
 
-view Row(entry: Listed) {
-  live is_chosen = replay.chosen?.id == entry.id
+view Row(listed_take: ListedTake) {
+  live is_chosen = replay.chosen?.id == listed_take.id
 
   <li>
     <Button
       class="ghost listen"
-      aria-label={entry.name}
-      aria-describedby="size-{entry.id}"
+      aria-label={listed_take.name}
+      aria-describedby="size-{listed_take.id}"
       aria-pressed={@is_chosen}
       on.press={
-        session.listen_to(entry)
+        session.listen_to(listed_take)
         stage.bring_into_sight()
       }
       // The click that follows a touch can come late, and land on whatever has scrolled under her
       // finger.
       on.touchend.prevent={}
     >
-      <strong>{entry.name}</strong>
-      <small id="size-{entry.id}">
-        "{entry.music.strikes.size.with_noun("note", "notes")}, "
-        "{seconds(entry.music.length_ms())} seconds"
+      <strong>{listed_take.name}</strong>
+      <small id="size-{listed_take.id}">
+        "{listed_take.music.strikes.size.with_noun("note", "notes")}, "
+        "{seconds(listed_take.music.length_ms())} seconds"
       </small>
     </Button>
     <button
       class="ghost small"
-      aria-label="Copy a link to {entry.name}"
-      on.click={shelf.copy_link(entry)}
+      aria-label="Copy a link to {listed_take.name}"
+      on.click={shelf.copy_link(listed_take)}
     >
       <Icon name={icons.link}/>"Copy a link"
     </button>
-    if entry.id != shelf.shared?.id {
-      <button class="ghost icon" aria-label="Delete {entry.name}" on.click={shelf.delete(entry.id)}>
+    if listed_take.id != shelf.shared?.id {
+      <button
+        class="ghost icon"
+        aria-label="Delete {listed_take.name}"
+        on.click={shelf.delete(listed_take.id)}
+      >
         <Icon name={icons.trash_2}/>
       </button>
     }
@@ -87,9 +91,9 @@ view Row(entry: Listed) {
 pub view TakeBadge() {
   if recorder.is_recording {
     <p class="take-badge recording" role="timer">"Recording, {recorder.elapsed_ms / 1000} s"</p>
-  } else if replay.chosen is some(entry) {
+  } else if replay.chosen is some(chosen) {
     <p class="take-badge" role="timer">
-      "{entry.name}, {seconds(@heard_ms)} of {seconds(replay.length_ms)} s"
+      "{chosen.name}, {seconds(@heard_ms)} of {seconds(replay.length_ms)} s"
     </p>
   }
 }
@@ -97,10 +101,10 @@ pub view TakeBadge() {
 // Someone who has opened a link may not have the other Play in view. This one lies where the hide
 // is empty, ahead of the notes.
 pub view PlayShared() {
-  if shelf.shared is some(entry) and replay.chosen?.id == entry.id and not session.is_playing {
+  if shelf.shared is some(shared) and replay.chosen?.id == shared.id and not session.is_playing {
     <button
       class="primary play-shared"
-      aria-label="Play {entry.name}"
+      aria-label="Play {shared.name}"
       on.click={session.toggle_playing()}
     >
       <Icon name={icons.play}/>"Play"
