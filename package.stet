@@ -23,7 +23,8 @@ limits site
   // Deleting the take that's playing pauses the page, so that code can't use the shelf either. Nor
   // can it go round these lines by writing to storage, pressing a button or reloading.
   only site/src/recorder, site/src/session, site/src/views/takes may use site/src/shelf.stet
-  only site/src/library, site/src/shelf may use Storage, Nav
+  only site/src/library, site/src/shelf may use Storage, site/src/sharing.stet
+  only site/src/library, site/src/sharing, site/src/shelf may use Nav
   nobody may use Navigation, Window.click_match
 
 ui site/

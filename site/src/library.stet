@@ -1,5 +1,4 @@
 // The tunes to choose from. This browser keeps each one that she has changed.
-import browser
 import page
 import router
 import storage
@@ -9,6 +8,7 @@ import ./rules/invention
 import ./rules/menu as menus { Entry, ListedTune, Menu }
 import ./rules/notes { Bar }
 import ./rules/tunes { Preset, Pulse, Tune }
+import ./sharing
 
 live drafts = storage.slot("drafts", Drafts())
 
@@ -101,10 +101,5 @@ task open_shared_tune {
 pub action copy_link() {
   skip if running
 
-  link = "{window.location.origin}{window.location.pathname}?tune={@tune.digits()}"
-  if await Clipboard.write(link) {
-    toasts.show("Copied a link to this tune.", kind: :success)
-  } else {
-    toasts.show("This browser wouldn't copy the link. It's {link}", kind: :warning, duration: 0s)
-  }
+  await sharing.copy_link("tune={@tune.digits()}", "this tune")
 }

@@ -1,5 +1,4 @@
 // Her takes, which this browser keeps, and the links that share them.
-import browser
 import json { Json }
 import page
 import router
@@ -7,6 +6,7 @@ import storage
 import widgets/toasts
 import ./rules/links
 import ./rules/takes { Take }
+import ./sharing
 
 const most_kept = 20
 
@@ -73,10 +73,5 @@ task open_link {
 pub action copy_link(listed_take: ListedTake) {
   skip if running
 
-  link = "{window.location.origin}{window.location.pathname}?take={links.write(listed_take.music)}"
-  if await Clipboard.write(link) {
-    toasts.show("Copied a link to {listed_take.name}.", kind: :success)
-  } else {
-    toasts.show("This browser wouldn't copy the link. It's {link}", kind: :warning, duration: 0s)
-  }
+  await sharing.copy_link("take={links.write(listed_take.music)}", listed_take.name)
 }

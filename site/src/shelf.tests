@@ -119,6 +119,7 @@ fn link_to_three_taps() -> Text {
   tab.click("Stop recording")
   tab.click("Pause")
   tab.click("Copy a link to Take 1")
+  expect tab.texts(css(".toast > span")) == ["Copied a link to Take 1."]
   "/?{(tab.copied() else "").cut('?').1 else ""}"
 }
 

@@ -72,6 +72,7 @@ test "a link carries a changed tune to a friend" {
   tab = open_tab("/")
   tab.type("Partner's note 1", "9")
   tab.click("Copy a link")
+  expect tab.texts(css(".toast > span")) == ["Copied a link to this tune."]
   (_, query) = (tab.copied() else "").cut('?')
   expect query == "tune=911822918700711822716600"
   friend = open_tab("/?{query else ""}", browser: "phone")
