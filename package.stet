@@ -9,10 +9,11 @@ limits site
   only site/src/keyboard, site/src/views/xylophone may use site/src/session.tap, site/src/session.press
 
   // And the code that can see it may only look at the session and the tunes.
-  only site/src/keyboard, site/src/views/guide, site/src/views/parts, site/src/views/takes, site/src/views/transport, site/src/views/xylophone may use site/src/session.stet except site/src/session.woven, site/src/session.now, site/src/session.stripes, site/src/session.sounding, site/src/session.is_playing, site/src/session.has_begun, site/src/session.has_sound
+  only site/src/keyboard, site/src/views/guide, site/src/views/takes, site/src/views/transport, site/src/views/tune_picker, site/src/views/xylophone may use site/src/session.stet except site/src/session.woven, site/src/session.now, site/src/session.stripes, site/src/session.sounding, site/src/session.is_playing, site/src/session.has_begun, site/src/session.has_sound
   only site/src/session, site/src/session/, site/src/keyboard, site/src/views/parts, site/src/views/takes, site/src/views/transport, site/src/views/xylophone may use site/src/session/ except site/src/session/performance.duet, site/src/session/replay.chosen, site/src/session/replay.is_listening
-  only site/src/session/scribe, site/src/views/parts may use site/src/library.stet except site/src/library.tune
+  only site/src/session/scribe, site/src/views/dragging, site/src/views/parts, site/src/views/tune_picker may use site/src/library.stet except site/src/library.tune
   only site/src/session, site/src/session/performance may use site/src/recorder.stet except site/src/recorder.is_recording, site/src/recorder.elapsed_ms
+  only site/src/views/parts may use site/src/views/dragging.stet
   only site/src/app may use site/src/keyboard.key_down, site/src/keyboard.key_up
 
   // Even the controls have to go through session.stet to start, stop or strike anything.

@@ -14,11 +14,12 @@ import ./views/chooser { Chooser }
 import ./views/coach { Coach }
 import ./views/guide { Story, Welcome }
 import ./views/hide { Hide, Preview }
-import ./views/parts { Parts, TunePicker }
+import ./views/parts { Parts }
 import ./views/silence { SilenceNotice }
 import ./views/stage { Sight, Stage, WindowSight }
 import ./views/takes { PlayShared, TakeBadge, Takes }
 import ./views/transport { Transport }
+import ./views/tune_picker { TunePicker }
 import ./views/xylophone { Pad, Xylophone }
 
 with Speaker = WebSpeaker {}, Sight = WindowSight {}

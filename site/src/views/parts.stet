@@ -1,47 +1,13 @@
 // The two repeating parts, laid out so that she can see and change them.
-import browser
 import icons { Icon }
-import page { Rect }
 import ../library
 import ../rules/notes { Bar, Player, bar_count }
 import ../rules/tunes { Pulse, Tune }
 import ../session
 import ../session/performance
 import ../session/scribe
-import ./button { Button }
-import ./transport { Switch }
-
-// A swipe drags a note only if it starts in its column, this near to its center.
-const reach_px = 24.0
-
-// The notes that are being dragged by touch, by each finger's identifier.
-var held = Map<Int, Pulse>()
-
-pub view TunePicker() {
-  <div class="tunes" role="group" aria-label="Tune">
-    for index, listed_tune in library.menu.listed key index {
-      <Button
-        class="small"
-        aria-pressed={listed_tune.entry == library.chosen}
-        on.press={
-          session.leave_take()
-          library.choose(listed_tune.entry)
-        }
-      >
-        {listed_tune.name}
-      </Button>
-    }
-    <Button
-      class="small"
-      on.press={
-        session.leave_take()
-        library.invent()
-      }
-    >
-      <Icon name={icons.dices}/>"Invent a tune"
-    </Button>
-  </div>
-}
+import ./dragging
+import ./switch { Switch }
 
 pub view Parts() {
   <section class="parts" aria-labelledby="parts-title">
@@ -55,10 +21,10 @@ pub view Parts() {
     </header>
     <div
       class="score"
-      on.touchstart={take_hold(touch_of(event.handle))}
-      on.touchmove={drag(touch_of(event.handle))}
-      on.touchend={let_go(touch_of(event.handle))}
-      on.touchcancel={let_go(touch_of(event.handle))}
+      on.touchstart={dragging.take_hold(event.handle)}
+      on.touchmove={dragging.drag(event.handle)}
+      on.touchend={dragging.let_go(event.handle)}
+      on.touchcancel={dragging.let_go(event.handle)}
     >
       <svg
         id="columns"
@@ -112,47 +78,4 @@ view Step(pulse: Pulse, bar: Bar) {
     />
     <span class="mark" style.bottom="{100 * bar / bar_count}%"></span>
   </div>
-}
-
-fn touch_of(handle: EventHandle) -> TouchEvent {
-  browser.event_of(handle)?.as<TouchEvent>() else panic("only a touch's handlers ask")
-}
-
-fn columns() -> Rect {
-  page.rect("#columns") else panic("the notes are always drawn")
-}
-
-fn take_hold(touch: TouchEvent) {
-  for finger in touch.changed_touches {
-    if note_near(finger, columns()) is some(pulse) { @held[finger.identifier] = pulse }
-  }
-}
-
-// A move that can't be canceled is already scrolling the page.
-fn drag(touch: TouchEvent) {
-  if not touch.cancelable { return }
-  for finger in touch.changed_touches {
-    pulse = @held.get(finger.identifier) else continue
-    touch.prevent_default()
-    library.set_bar(pulse, bar_under(finger, columns()))
-  }
-}
-
-fn let_go(touch: TouchEvent) {
-  for finger in touch.changed_touches { @held.swap_remove(finger.identifier) }
-}
-
-fn note_near(finger: Touch, box: Rect) -> Pulse? {
-  (column_width, bar_height) = (box.width / F64(tunes.pulses), box.height / F64(bar_count))
-  pulse = try Pulse.of(try ((finger.client_x - box.x) / column_width).floor().to_int())
-  center_x = box.x + column_width * (F64(pulse) + 0.5)
-  center_y = box.y + box.height - bar_height * (F64(library.tune.bars[pulse]) + 0.5)
-  distance = (finger.client_x - center_x).hypot(finger.client_y - center_y)
-  if distance <= reach_px { pulse } else { none }
-}
-
-// A finger that has gone past the highest or lowest bar leaves the note there.
-fn bar_under(finger: Touch, box: Rect) -> Bar {
-  bars_up = F64(bar_count) * (box.y + box.height - finger.client_y) / box.height
-  bars_up.floor().to_int_clamped(0, bar_count - 1)
 }

@@ -12,16 +12,17 @@ pub view Stage(children: view()) {
   <div class="stage" id="stage" on.mount={@frame = element}>children()</div>
 }
 
-// It waits a frame, so that the press that asked for it ends where it began.
-pub action bring_into_sight() {
+// This and the next both bring in the whole hide. This one waits a frame, so that the press that
+// asked for it ends where it began.
+pub action scroll_if_none_shows() {
   skip if running
 
   _ = await Window.next_frame()
   if not Sight.shows_any_of_stage() { Window.scroll_into_view("stage") }
 }
 
-// It waits a frame, so that the page has been laid out.
-pub action bring_all_into_sight() {
+// This one waits a frame, so that the page has been laid out.
+pub action scroll_unless_all_shows() {
   skip if running
 
   _ = await Window.next_frame()

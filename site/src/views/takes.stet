@@ -7,7 +7,7 @@ import ../session/replay
 import ../shelf { ListedTake }
 import ./button { Button }
 import ./stage
-import ./transport { Switch }
+import ./switch { Switch }
 
 live heard_ms = max(0, session.now)
 
@@ -53,7 +53,7 @@ view Row(listed_take: ListedTake) {
       aria-pressed={@is_chosen}
       on.press={
         session.listen_to(listed_take)
-        stage.bring_into_sight()
+        stage.scroll_if_none_shows()
       }
       // The click that follows a touch can come late, and land on whatever has scrolled under her
       // finger.
@@ -116,7 +116,7 @@ pub view PlayShared() {
 task show_shared_take {
   run while shelf.shared is not none
 
-  stage.bring_all_into_sight()
+  stage.scroll_unless_all_shows()
 }
 
 fn seconds(ms: Int) -> Text {

@@ -5,6 +5,7 @@ import ../rules/duet
 import ../session
 import ../session/performance
 import ./button { Button }
+import ./switch { Switch }
 
 pub view Transport() {
   <div class="transport">
@@ -42,12 +43,4 @@ pub view Transport() {
       on.flip={session.toggle_hands_free()}
     />
   </div>
-}
-
-// This isn't a checkbox, since that needs the space bar, which belongs to the instrument.
-pub view Switch(label: Str, is_on: Bool, on.flip) {
-  <Button class="ghost switch" role="switch" aria-checked={is_on} on.press={on.flip()}>
-    <span class="track"></span>
-    {label}
-  </Button>
 }
