@@ -34,6 +34,19 @@ h2 { font: 600 1.25rem / 1.25 var(--font-heading) }
 main { --secondary: #43342b; --muted-foreground: #bfb09d }
 kbd { border-color: #75635a; border-radius: 5px; color: inherit }
 
+.panel {
+  display: grid;
+  grid-template-columns: minmax(0, 1fr);
+  margin-top: 0.6rem;
+  padding: clamp(0.75rem, 2vw, 1.25rem);
+  border-radius: 16px;
+  background: var(--panel);
+}
+
+/* A row of buttons, of which one is chosen. */
+.picker { display: flex; flex-wrap: wrap; gap: 0.4rem }
+.picker [aria-pressed="true"] { color: var(--ink); background: var(--hide) }
+
 /* A toast can hold a take's whole link, if the browser won't copy it. */
 .toast > span { max-height: 8lh; overflow-y: auto; overflow-wrap: anywhere }
 

@@ -28,7 +28,7 @@ pub fn dots_by_stripe(tab: BrowserTab) -> List<List<Text>> {
   List.filled_by(tab.count(css(".stripe")), i => dots(tab, ".stripe:nth-of-type({i + 1})"))
 }
 
-pub fn speed(tab: BrowserTab) -> Text { tab.texts(css(".pace b")).join("") }
+pub fn speed(tab: BrowserTab) -> Text { tab.texts(css(".speed-reading b")).join("") }
 
 pub fn stripe_names(tab: BrowserTab) -> List<Text> { tab.texts(css(".choice strong")) }
 

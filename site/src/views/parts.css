@@ -1,12 +1,4 @@
-.parts {
-  display: grid;
-  grid-template-columns: minmax(0, 1fr);
-  gap: 0.9rem;
-  margin-top: 0.6rem;
-  padding: clamp(0.75rem, 2vw, 1.25rem);
-  border-radius: 16px;
-  background: var(--panel);
-}
+.parts { gap: 0.9rem }
 
 .score {
   position: relative;

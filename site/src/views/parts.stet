@@ -10,7 +10,7 @@ import ./dragging
 import ./switch { Switch }
 
 pub view Parts() {
-  <section class="parts" aria-labelledby="parts-title">
+  <section class="panel parts" aria-labelledby="parts-title">
     <header>
       <hgroup>
         <h2 id="parts-title">"What you're really playing"</h2>

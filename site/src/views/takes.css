@@ -1,12 +1,3 @@
-.takes {
-  display: grid;
-  grid-template-columns: minmax(0, 1fr);
-  margin-top: 0.6rem;
-  padding: clamp(0.75rem, 2vw, 1.25rem);
-  border-radius: 16px;
-  background: var(--panel);
-}
-
 header {
   display: flex;
   flex-wrap: wrap;
@@ -15,9 +6,7 @@ header {
   gap: 0.6rem 1rem;
 }
 
-.deck, .paces { display: flex; flex-wrap: wrap; gap: 0.4rem }
-.deck { align-items: center; column-gap: 1rem }
-.paces [aria-pressed="true"] { color: var(--ink); background: var(--hide) }
+.deck { display: flex; flex-wrap: wrap; align-items: center; gap: 0.4rem 1rem }
 
 ul {
   display: grid;

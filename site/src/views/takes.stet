@@ -12,7 +12,7 @@ import ./switch { Switch }
 live heard_ms = max(0, session.now)
 
 pub view Takes() {
-  <section class="takes" aria-labelledby="takes-title">
+  <section class="panel takes" aria-labelledby="takes-title">
     <header>
       <hgroup>
         <h2 id="takes-title">"Your takes"</h2>
@@ -28,7 +28,7 @@ pub view Takes() {
 
 view Deck() {
   <div class="deck">
-    <div class="paces" role="group" aria-label="Pace">
+    <div class="picker" role="group" aria-label="Pace">
       for pace in Pace.all {
         <Button class="small" aria-pressed={pace == replay.pace} on.press={session.set_pace(pace)}>
           {pace.label}

@@ -6,8 +6,8 @@
 .on .lamp { border-radius: 2px; background: white }
 .speed { display: flex; flex: 1 1 12rem; align-items: center; gap: 0.75rem }
 .speed input { flex: 1; width: 0 }
-.pace { font-size: 0.875rem; font-variant-numeric: tabular-nums; white-space: nowrap }
-.pace b { color: var(--gold); font-size: 1.15rem }
+.speed-reading { font-size: 0.875rem; font-variant-numeric: tabular-nums; white-space: nowrap }
+.speed-reading b { color: var(--gold); font-size: 1.15rem }
 
 @media (forced-colors: active) {
   .lamp { forced-color-adjust: none }

@@ -30,7 +30,7 @@ pub view Transport() {
         value={performance.duet.speed}
         on.input={performance.set_speed(value)}
       />
-      <span class="pace"><b>"{performance.duet.speed}"</b>" notes a minute"</span>
+      <span class="speed-reading"><b>"{performance.duet.speed}"</b>" notes a minute"</span>
     </div>
     <Switch
       label="Speed up as I play"

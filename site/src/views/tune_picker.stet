@@ -5,7 +5,7 @@ import ../session
 import ./button { Button }
 
 pub view TunePicker() {
-  <div class="tunes" role="group" aria-label="Tune">
+  <div class="picker tunes" role="group" aria-label="Tune">
     for index, listed_tune in library.menu.listed key index {
       <Button
         class="small"
