@@ -118,15 +118,13 @@ pub fn Duet.advance(edit self, elapsed_ms: Int, tune: Tune, hold: Hold) -> ignor
   @woven.add(Strike { at: @beat.end(), bar: tune.partner_bar(@beat.number + 1), player: :partner })
 }
 
-// A note that's waiting will sound even if she pauses. This skips ahead to it, so that her next
-// note can't be put in front of one that she has already heard. Returns how far it skipped.
+// Skips ahead for a pause, so that her next note can't be put in front of one that she has already
+// heard. Returns how far it skipped.
 pub fn Duet.come_to_rest(edit self) -> Int {
   claim every note in @woven.notes { note.at <= @now }
   claim @woven == old @woven and result == @now - old @now
 
-  skipped = max(0, (@woven.notes.last()?.at else @now) - @now)
-  @now += skipped
-  skipped
+  @woven.skip_to_last_waiting(edit @now)
 }
 
 // Opens afresh after the partner's last note, to take over from the hide that `earlier` was on.

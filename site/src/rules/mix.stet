@@ -1,4 +1,4 @@
-// How loud each note is. This is the only rule that knows what has been highlighted.
+// How loud each note is. A highlight changes this, and has no say in which notes come or when.
 import ./notes { Note, Player }
 
 pub type Highlight = nothing | stripe(Int) | player(Player)

@@ -56,11 +56,6 @@ pub fn Playback.new(music: Take, pace: Pace, earlier: Weave, is_evened: Bool = f
 
   claim if is_evened { is_even(result.strikes) }
 
-  // Whatever the switch says, the partner's notes come just when they would without it.
-  claim every i, played in music.strikes {
-    if played.player == :partner { result.strikes[i].at == paced(pace, played.at) }
-  }
-
   // The pace comes first, so that half speed doesn't double the rounding of a gap's middle.
   at_pace = music.strikes.map(strike => Strike { ..strike, at: paced(pace, strike.at) })
   Playback {
@@ -117,14 +112,11 @@ pub fn Playback.advance(edit self, elapsed_ms: Int) -> List<Note> {
   due
 }
 
-// The notes that are waiting will sound even if she pauses. This skips ahead to the last of them,
-// and returns how far it skipped.
+// Skips ahead for a pause, and returns how far it skipped.
 pub fn Playback.come_to_rest(edit self) -> Int {
   claim every note in @woven.notes { note.at <= @now }
   claim @strikes == old @strikes and @sent == old @sent
   claim @woven == old @woven and result == @now - old @now
 
-  skipped = max(0, (@woven.notes.last()?.at else @now) - @now)
-  @now += skipped
-  skipped
+  @woven.skip_to_last_waiting(edit @now)
 }

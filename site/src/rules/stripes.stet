@@ -23,10 +23,6 @@ pub type Kind = solo(Player) | mostly(Player) | shared | phantom
 pub type Stripe { pub readonly id: Int, pub readonly notes: List<Note>, pub readonly kind: Kind }
   claim @notes.size > 0
   claim if @kind == :phantom {
-    (any note in @notes { note.player == :partner })
-      and (any note in @notes { note.player == :you })
-  }
-  claim if @kind == :phantom {
     of_latest_eight(@notes, :partner) >= 2 and of_latest_eight(@notes, :you) >= 2
   }
   claim if @kind is :solo(player) {

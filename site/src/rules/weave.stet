@@ -68,3 +68,11 @@ pub fn Weave.forget_before(edit self, time: Int) {
 
   @notes.retain(note => note.at >= time)
 }
+
+// A note that's waiting will sound even if she pauses. This moves `now` on to the last such note,
+// if there is one, and returns how far that was.
+pub fn Weave.skip_to_last_waiting(self, edit now: Int) -> Int {
+  skipped = max(0, (@notes.last()?.at else now) - now)
+  now += skipped
+  skipped
+}
