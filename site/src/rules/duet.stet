@@ -15,7 +15,8 @@ pub type Speed = Int where slowest <= it <= fastest
 // time. That's less than the shortest pulse, so no more than one note is ever waiting.
 pub const lookahead_ms = 100
 
-// A note is forgotten once it's this old.
+// A note is forgotten once it's this old. The claims write the number out, so that a slip here
+// fails a proof.
 pub const memory_ms = 5000
 
 // What she's holding down, which is played for her on each offbeat.

@@ -80,6 +80,8 @@ pub fn Playback.is_over(self) -> Bool {
 // Lets time pass, and returns the notes that are now about to sound. If the page has stalled, the
 // take waits for it, as the duet does.
 pub fn Playback.advance(edit self, elapsed_ms: Int) -> List<Note> {
+  // The numbers are written out, so that a slip in `lookahead_ms` or `memory_ms` fails this proof.
+
   // They're the take's next notes, so none is skipped, repeated or out of order, and none is late.
   claim @strikes == old @strikes and @sent == old @sent + result.size
   claim every i, note in result { note.strike() == @strikes[old @sent + i] and note.at >= @now }

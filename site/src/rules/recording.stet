@@ -1,4 +1,5 @@
 // A take in the making. Its times are the speaker's, so it has the notes as she heard them.
+// Its claims write out a take's limits, so that a slip in takes.stet fails a proof.
 import ./notes { Strike }
 import ./takes { Take, is_in_time_order, longest_ms, most_notes }
 

@@ -3,6 +3,8 @@ import ./ear
 import ./notes { Note, Player }
 import ./weave { Weave, is_in_played_order }
 
+// The claims write out a phantom's numbers, so that a slip in one of them here fails a proof.
+
 // Fewer notes than this aren't a tune.
 const shortest_phantom = 4
 
@@ -125,6 +127,7 @@ fn last(members: [Note], count: Size) -> [Note] { members[max(0, members.size - 
 
 // The stripes that a note could still join, from the highest to the lowest.
 pub fn sounding(stripes: [Stripe], now: Int) -> List<Stripe> {
+  // The number is written out, so that a slip in `ear.patience_ms` fails this proof.
   claim is_permutation(
     result,
     stripes.filter(stripe => stripe.notes.any(note => now - note.at <= 1600)),

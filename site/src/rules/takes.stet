@@ -2,6 +2,7 @@
 import json { Json }
 import ./notes { Strike }
 
+// The claims write these numbers out, so that a slip in one fails a proof.
 pub const most_notes = 1000
 pub const longest_ms = 60_000
 
